@@ -1,0 +1,36 @@
+// bends --engineers HOST:PORT [--data FOLDER]
+//
+// Collects a plant's signals, and keeps only the points that are needed to redraw them. README.md
+// describes the protocol.
+import cli
+import net
+import system
+import tasks
+import server/listener
+import server/saved_state
+import ./state { database }
+import ./talk
+
+data Options is cli.Cli {
+  engineers: net.Address,  // where engineers connect, over TCP
+  data: cli.File?,         // the folder that holds the signals (data by default)
+}
+
+fn serve(options: Options) {
+  has_listened = listener.serve(
+    options.engineers.host,
+    options.engineers.port,
+    talk.options,
+    port => Console.line("listening on {options.engineers.line_with_port(port)}"),
+    connection => talk.handle_connection(edit connection),
+    talk.send_goodbye,
+  )
+  if not has_listened { tasks.quit(1) }
+}
+
+fn main() {
+  system.private_file_modes()  // so that this machine's other users can't read what it saves
+  options = cli.read<Options>("bends")
+  folder: Path = options.data?.path() else "data"
+  with saved_state.Store = database.open_in(folder) { database.upkeep().run(() => serve(options)) }
+}

@@ -1,0 +1,37 @@
+// The stored data, and the rules that every change to it has to follow.
+import server/saved_state
+import server/store
+import ./rejection { Rejection }
+import ./signals { Definition, Name }
+
+const max_signals = 100_000
+
+pub data Signal { id: Size, definition: Definition }
+
+pub type State {
+  pub readonly signals: store.Table<Name, Signal> = store.Table(max_rows: max_signals),
+}
+
+pub State is store.Tables
+
+pub const database = saved_state.Database<State>.new()
+
+pub State is saved_state.Stored {
+  fn rules(before: State, after: State, edit tx: saved_state.Tx) {
+    signals_are_fixed = after.signals.all_old_rows(before.signals, _ => false)
+    tx.guard_rule("a signal is never redefined or removed", signals_are_fixed)
+  }
+}
+
+pub fn State.new() -> State { State {} }
+
+// Repeating a definition does nothing, so a client that got no reply can send it again.
+pub fn State.define(edit self, name: Name, definition: Definition) {
+  if @signals.get(name) is some(signal) {
+    if signal.definition != definition { fail Rejection.exists }
+    return
+  }
+
+  if @signals.size() >= @signals.max_rows { fail Rejection.full }
+  @signals.insert(name, Signal { id: @signals.size(), definition })
+}
