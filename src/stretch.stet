@@ -1,0 +1,62 @@
+// A stretch is a series of a signal's samples that have one quality and no gap. Lines are only ever
+// drawn inside a good one. Each sample starts as a stretch of its own, and `join` is the only way
+// to make a longer one, whether the sample is on time or late.
+import server/store
+import ./compressor { Compressor }
+import ./samples { Sample, gap_between }
+import ./segment { Point }
+import ./signals { Definition }
+import ./units { Time }
+
+pub type Stretch { pub readonly first: Sample, pub readonly last: Sample, compressor: Compressor? }
+  where first.time <= last.time and compressor?.tip() == last.point()
+  claim @first.boot == @last.boot and @first.quality() == @last.quality()
+
+pub Stretch is store.Row
+
+pub fn Stretch.new(sample: Sample) -> Stretch {
+  Stretch {
+    first: sample,
+    last: sample,
+    compressor: sample.point().map(point => Compressor.needed(point)),
+  }
+}
+
+// Two stretches made into one, and what that does to the kept points. Those don't include a
+// stretch's last sample, which the stretch itself holds.
+pub data Joint { stretch: Stretch, keep: Point? = none, drop: Time? = none }
+
+// Joins this stretch to the next, or returns none if the line has to break between them.
+pub fn Stretch.join(self, later: Stretch, definition: Definition) -> Joint? {
+  require @last.time < later.first.time
+
+  // **Gaps.** Stretches join exactly when nothing lies between them, and their quality is the same.
+  claim (result is not none)
+    == (later.first.boot == @last.boot
+      and later.first.number == @last.number + 1
+      and later.first.time - @last.time <= definition.max_silence
+      and later.first.quality() == @last.quality())
+  claim if result is some(joint) {
+    joint.stretch.first == @first and joint.stretch.last == later.last
+  }
+
+  // **Repairs.** A kept point is only dropped once it turns out that a switch didn't change there.
+  claim if result is some(joint) and joint.drop is some(time) {
+    definition.kind is :switch and time == later.first.time and later.first.reading == @last.reading
+  }
+
+  if gap_between(@last, later.first, definition.max_silence) is not none { return none }
+  if @last.quality() != later.first.quality() { return none }
+
+  stretch = Stretch { ..later, first: @first }
+  seam = later.first.point() else return Joint { stretch }
+  var compressor = @compressor else panic("both stretches are good")
+  keep = compressor.add(definition.kind, seam)
+  if later.first == later.last {
+    return Joint { stretch: Stretch { ..stretch, compressor }, keep }
+  }
+
+  // The later stretch's samples were measured against a line from the seam, and are gone. So an
+  // analog signal has to keep the seam even if there's no bend there.
+  Joint { stretch, keep, drop: if compressor is :repeat(_) { seam.time } else { none } }
+}
