@@ -1,5 +1,6 @@
 // What an engineer says about a signal before its samples arrive.
-import ./units { Interval, Tolerance }
+import ./segment { Point }
+import ./units { Interval, Time, Tolerance, Value }
 
 const max_name_size = 128
 
@@ -12,7 +13,28 @@ pub type Name = Text
 // An analog signal is redrawn with straight lines, and a switch holds each value until the next.
 pub type Kind = analog(Tolerance) | switch
 
+pub fn Kind.tolerance(self) -> Tolerance {
+  match self {
+    :analog(tolerance) => tolerance
+    :switch => 0
+  }
+}
+
+// The redrawn value at a time between two neighboring points.
+pub fn Kind.redraw(self, from: Point, to: Point, time: Time) -> Value {
+  require from.time <= time <= to.time
+
+  if time == to.time { return to.value }
+  match self {
+    :analog(_) => segment.value_at(from, to, time)
+    :switch => from.value
+  }
+}
+
 pub data Definition {
   kind: Kind,
   max_silence: Interval,  // Samples that are further apart than this have a gap between them.
 }
+
+// The id stands for the name in the key of each stored point, where a name would take more room.
+pub data Signal { id: Size, definition: Definition }

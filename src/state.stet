@@ -1,15 +1,15 @@
 // The stored data, and the rules that every change to it has to follow.
 import server/saved_state
 import server/store
+import ./history { History }
 import ./rejection { Rejection }
-import ./signals { Definition, Name }
+import ./signals { Definition, Name, Signal }
 
 const max_signals = 100_000
 
-pub data Signal { id: Size, definition: Definition }
-
 pub type State {
   pub readonly signals: store.Table<Name, Signal> = store.Table(max_rows: max_signals),
+  pub history: History = History(),
 }
 
 pub State is store.Tables

@@ -1,0 +1,107 @@
+// All that's stored of the signals' samples. Both tables only grow, so they're on disk.
+import server/store
+import ./samples { Reading, Sample }
+import ./segment { Point }
+import ./signals { Signal }
+import ./stretch { Stretch }
+import ./units { Time, Value }
+
+type Key = (Size, Time)  // a signal's id, and a time
+
+pub type History {
+  // By the time of their first sample. A signal's stretches never overlap.
+  stretches: store.Table<Key, Stretch, store.OnDisk> = store.Table(),
+  // The points that each good stretch keeps, apart from its last.
+  points: store.Table<Key, Value, store.OnDisk> = store.Table(),
+}
+
+pub History is store.Tables
+
+pub fn History.new() -> History { History {} }
+
+pub type Outcome =
+  | added
+  | repeated     // The history already accounts for it.
+  | conflicting  // The history says something else about that time, and stays as it was.
+
+// ## Writing
+
+pub fn History.add(edit self, signal: Signal, sample: Sample) -> Outcome {
+  earlier = @stretch_through(signal, sample.time)
+  if earlier is some(around) and sample.time <= around.last.time {
+    return if @accounts_for(signal, around, sample) { :repeated } else { :conflicting }
+  }
+
+  var stretch = Stretch(sample)
+  if earlier is some(neighbor) and @join(signal, neighbor, stretch) is some(joined) {
+    stretch = joined
+  }
+
+  if @stretch_after(signal, sample.time) is some(later)
+      and @join(signal, stretch, later) is some(joined) {
+    @stretches.remove((signal.id, later.first.time))
+    stretch = joined
+  }
+
+  @stretches.put((signal.id, stretch.first.time), stretch)
+  :added
+}
+
+// If two stretches join, this updates their points, and returns the stretch for the caller to save.
+fn History.join(edit self, signal: Signal, earlier: Stretch, later: Stretch) -> Stretch? {
+  joint = try earlier.join(later, signal.definition)
+  if joint.keep is some(point) { @points.put((signal.id, point.time), point.value) }
+  if joint.drop is some(time) { @points.remove((signal.id, time)) }
+  joint.stretch
+}
+
+// The original may have been dropped, so a repeat can't be compared with it. It passes for one
+// if its number has been seen, and it agrees with the curve.
+fn History.accounts_for(self, signal: Signal, stretch: Stretch, sample: Sample) -> Bool {
+  if sample.boot != stretch.first.boot { return false }
+  if sample.number < stretch.first.number or sample.number > stretch.last.number { return false }
+
+  match (@reading_in(signal, stretch, sample.time), sample.reading) {
+    (:good(drawn), :good(value)) => (drawn - value).abs() <= signal.definition.kind.tolerance()
+    (recorded, reading) => recorded == reading
+  }
+}
+
+// ## Reading
+
+// What the redrawn curve shows at a time, or none in a gap.
+pub fn History.reading_at(self, signal: Signal, time: Time) -> Reading? {
+  stretch = try @stretch_through(signal, time)
+  if time > stretch.last.time { return none }
+  @reading_in(signal, stretch, time)
+}
+
+fn History.reading_in(self, signal: Signal, stretch: Stretch, time: Time) -> Reading {
+  require stretch.first.time <= time <= stretch.last.time
+
+  end = stretch.last.point() else return stretch.last.reading
+  var rows = @points.all().after((signal.id, time)).before((signal.id, end.time)).limit(1)
+  to = rows.next().map(row => Point { time: row.key().1, value: row.value() }) else end
+  :good(signal.definition.kind.redraw(@point_through(signal, stretch, time) else end, to, time))
+}
+
+// The stretch's latest row in `points` that isn't after `time`.
+fn History.point_through(self, signal: Signal, stretch: Stretch, time: Time) -> Point? {
+  var rows = @points.all()
+    .from((signal.id, stretch.first.time))
+    .through((signal.id, time))
+    .reversed()
+    .limit(1)
+  rows.next().map(row => Point { time: row.key().1, value: row.value() })
+}
+
+// The latest stretch that doesn't start after `time`.
+fn History.stretch_through(self, signal: Signal, time: Time) -> Stretch? {
+  var rows = @stretches.all().under(signal.id).through((signal.id, time)).reversed().limit(1)
+  rows.next()?.value()
+}
+
+fn History.stretch_after(self, signal: Signal, time: Time) -> Stretch? {
+  var rows = @stretches.all().under(signal.id).after((signal.id, time)).limit(1)
+  rows.next()?.value()
+}

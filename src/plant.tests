@@ -1,0 +1,112 @@
+// A made-up controller and an unreliable network, for comparing a History with the samples that it
+// was given.
+import random
+import ./history { History }
+import ./samples { Reading, Sample }
+import ./signals { Definition, Kind, Signal }
+import ./units { Time }
+
+const max_silence = 6
+
+pub fn signal_of(kind: Kind, id: Size = 1) -> Signal {
+  Signal { id, definition: Definition { kind, max_silence } }
+}
+
+pub data Plant {
+  signal: Signal,
+  history: History,
+  received: List<Sample>,  // in order of time, and without repeats
+  end: Time,               // later than all of them
+}
+
+// Samples that are mostly good and regular, with some faults, restarts and silences.
+fn generate(edit rng: random.Rng, kind: Kind) -> List<Sample> {
+  var made = List<Sample>(), boot = 0, number = 0, time = 0, value = 0, fault: Reading? = none
+  for _ in 0..rng.below(60) {
+    number += 1
+    time += 1 + rng.below(if rng.below(15) == 0 { 3 * max_silence } else { max_silence })
+    if rng.below(25) == 0 {
+      boot += 1
+      if rng.below(2) == 0 { number = 0 }
+    }
+
+    match kind {
+      :analog(_) => value += rng.below(13) - 6
+      :switch => if rng.below(3) == 0 { value = 1 - value }
+    }
+
+    match rng.below(24) {
+      0 => fault = :bad
+      1 => fault = :uncertain
+      2..=12 => fault = none
+      else => {}
+    }
+
+    made.push(Sample { boot, number, time, reading: fault else :good(value) })
+  }
+
+  made
+}
+
+// Loses, repeats and delays some of the samples.
+fn transmit(edit rng: random.Rng, sent: [Sample]) -> List<Sample> {
+  var prompt = List<Sample>(), late = List<Sample>()
+  odds = 3 + rng.below(20)
+  for sample in sent {
+    match rng.below(odds) {
+      0 | 1 => late.push(sample)
+      2 => {
+        prompt.push(sample)
+        late.push(sample)
+      }
+      3 => {}
+      else => prompt.push(sample)
+    }
+  }
+
+  rng.shuffle(edit late)
+  prompt + late
+}
+
+pub fn run(seed: u32, kind: Kind) -> Plant {
+  var rng = random.new(seed), history = History()
+
+  // The signals on either side mustn't show through.
+  for id in [0, 2] {
+    for sample in generate(edit rng, kind).first_items(5) {
+      _ = history.add(signal_of(kind, id), sample)
+    }
+  }
+
+  signal = signal_of(kind)
+  var received = List<Sample>()
+  sent = generate(edit rng, kind)
+  for sample in transmit(edit rng, sent) {
+    expect history.add(signal, sample) == if received.has(sample) { :repeated } else { :added }
+    received.push_unique(sample)
+  }
+
+  received.sort_by(sample => sample.time)
+  Plant { signal, history, received, end: (sent.last()?.time else 0) + 3 }
+}
+
+// Whether nothing is known to have happened between two samples.
+pub fn are_neighbors(earlier: Sample, later: Sample) -> Bool {
+  earlier.boot == later.boot
+    and earlier.number + 1 == later.number
+    and later.time <= earlier.time + max_silence
+}
+
+// Whether a line should cover all the time from `from` to `to`, which has no sample inside it.
+pub fn Plant.has_line(self, from: Int, to: Int) -> Bool {
+  for i in 1..@received.size {
+    (earlier, later) = (@received[i - 1], @received[i])
+    if earlier.time <= from and to <= later.time {
+      return are_neighbors(earlier, later)
+        and earlier.reading is :good(_)
+        and later.reading is :good(_)
+    }
+  }
+
+  false
+}
