@@ -1,6 +1,6 @@
 // All that's stored of the signals' samples. Both tables only grow, so they're on disk.
 import server/store
-import ./samples { Reading, Sample }
+import ./samples { Outcome, Reading, Sample }
 import ./segment { Point }
 import ./signals { Signal }
 import ./stretch { Stretch }
@@ -18,11 +18,6 @@ pub type History {
 pub History is store.Tables
 
 pub fn History.new() -> History { History {} }
-
-pub type Outcome =
-  | added
-  | repeated     // The history already accounts for it.
-  | conflicting  // The history says something else about that time, and stays as it was.
 
 // ## Writing
 

@@ -1,4 +1,4 @@
-// bends --engineers HOST:PORT [--data FOLDER]
+// bends --controllers HOST:PORT --engineers HOST:PORT [--data FOLDER]
 //
 // Collects a plant's signals, and keeps only the points that are needed to redraw them. README.md
 // describes the protocol.
@@ -9,15 +9,18 @@ import tasks
 import server/listener
 import server/saved_state
 import server/saved_state_disk
+import ./intake
 import ./state { database }
 import ./talk
 
 data Options is cli.Cli {
-  engineers: net.Address,  // where engineers connect, over TCP
-  data: cli.File?,         // the folder that holds the signals (data by default)
+  controllers: net.Address,  // where controllers send samples, over UDP
+  engineers: net.Address,    // where engineers connect, over TCP
+  data: cli.File?,           // the folder that holds the signals (data by default)
 }
 
 fn serve(options: Options) {
+  socket = net.listen_udp(options.controllers.host, options.controllers.port)
   has_listened = listener.serve(
     options.engineers.host,
     options.engineers.port,
@@ -25,6 +28,7 @@ fn serve(options: Options) {
     port => Console.line("listening on {options.engineers.line_with_port(port)}"),
     connection => talk.handle_connection(edit connection),
     talk.send_goodbye,
+    background: () => intake.serve(socket),
   )
   if not has_listened { tasks.quit(1) }
 }

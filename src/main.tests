@@ -1,11 +1,24 @@
 // These tests run the real main on a simulated network, disk and clock.
 import tasks
-import server/scenarios { checkpoint, power_loss, send_sigterm, start, write_bytes }
+import server/scenarios {
+  checkpoint, power_loss, send_sigterm, set_disk_fault, start, udp_connect_to, write_bytes,
+}
 
 with scenarios
 
 fn with_server(scenario: fn()) {
-  scenarios.run(main, settings: ["--engineers", "127.0.0.1:8090"], scenario)
+  settings = ["--controllers", "127.0.0.1:8091", "--engineers", "127.0.0.1:8090"]
+  scenarios.run(main, settings: settings, scenario)
+}
+
+// Sends one datagram from the named controller. The reply is empty if there wasn't one.
+fn send_datagram(text: Str, controller: Str = "controller") -> Text {
+  udp_connect_to(controller, 8091)
+  write_bytes(controller, text, 10s).bytes().utf8_lossy().trim_end()
+}
+
+fn send(lines: [Str], controller: Str = "controller") -> Text {
+  send_datagram("BATCH 1 1\n{lines.join("\n")}\n", controller)
 }
 
 // Sends a request on the named connection. The reply is empty if there wasn't one.
@@ -54,5 +67,37 @@ test "a shutdown doesn't wait for an idle engineer" {
     send_sigterm()
     expect since.exit_codes() == [0]
     expect checkpoint().at - since.at < 1000
+  })
+}
+
+test "each line of a batch gets its own verdict, and anything but a batch gets no reply" {
+  with_server(() => {
+    expect ask("DEFINE steam analog 0.5 60") == "OK"
+    expect send_datagram("ACK 1 a\n") == ""
+    expect send_datagram("BATCH 85 1\n") == "ACK 85"
+    lines = [
+      "steam 1 10 5 good", "steam 1 10 5 good", "steam 1 10 9 good", "oil 1 5 5 good", "steam",
+      "steam 0 0 5 good",
+    ]
+    expect send(lines) == "ACK 1 arcuma"
+  })
+}
+
+test "a batch that can't be saved isn't acknowledged, and can be sent again" {
+  with_server(() => {
+    expect ask("DEFINE pump switch 60") == "OK"
+    set_disk_fault(:full)
+    expect send(["pump 1 10 1 good"]) == "RETRY 1"
+    set_disk_fault(:ok)
+    expect send(["pump 1 10 1 good"]) == "ACK 1 a"
+  })
+}
+
+test "a sample that several controllers send at once is added once" {
+  with_server(() => {
+    expect ask("DEFINE pump switch 60") == "OK"
+    replies =
+      simulate(only: [], () => tasks.map_index(3, i => send(["pump 1 10 1 good"], "plc-{i}")))
+    expect replies.sorted() == ["ACK 1 a", "ACK 1 r", "ACK 1 r"]
   })
 }

@@ -40,3 +40,9 @@ pub fn gap_between(earlier: Sample, later: Sample, max_silence: Interval) -> Gap
   if later.time - earlier.time > max_silence { return :silence }
   none
 }
+
+// What became of a sample that was offered to a signal's history.
+pub type Outcome =
+  | added
+  | repeated     // The history already accounts for it.
+  | conflicting  // The history says something else about that time, and stays as it was.

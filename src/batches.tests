@@ -1,0 +1,43 @@
+test "a batch has a report for each line" {
+  batch = parse("BATCH 7 2\r\nsteam 41 1800000000.000001 -3.5 good\r\n\r\npump 9 12 nan bad\r\n")
+    else panic("it has a header")
+  steam = Sample { boot: 2, number: 41, time: 1_800_000_000_000_001, reading: :good(-3_500_000) }
+  pump = Sample { boot: 2, number: 9, time: 12_000_000, reading: :bad }
+  expect batch == Batch {
+    id: 7,
+    reports: [
+      Report { signal: "steam", sample: steam },
+      none,
+      Report { signal: "pump", sample: pump },
+    ],
+  }
+}
+
+test "a line is malformed if a field is missing, out of range or would be rounded" {
+  line = each(
+    "steam 1 1 1",
+    "steam 1 1 1 goo",
+    "steam 1 1 1 good 1",
+    "steam -1 1 1 good",
+    "steam 9223372036854775808 1 1 good",
+    "steam 1 -1 1 good",
+    "steam 1 1.0000001 1 good",
+    "steam 1 1800000000000 1 good",
+    "steam 1 1 nan good",
+    "steam 1 1 1000000000000.000001 good",
+  )
+  expect parse_report(0, line) is none
+}
+
+test "a datagram without a header isn't a batch" {
+  expect parse(each("", "BATCH 1", "BATCH x 1", "BATCH 1 -1", "ACK 1 a\n", "RETRY 1\n")) is none
+}
+
+test "no reply is longer than its datagram" (lines: List<List<u8>>) {
+  var datagram = copy "BATCH 1 1".bytes
+  for line in lines { datagram += concat(["\n", line]) }
+
+  batch = parse(datagram) else panic("it has a header")
+  expect acknowledgment(batch.id, batch.reports.map(_ => Verdict.malformed)).size <= datagram.size
+  expect request_to_retry(batch.id).size <= datagram.size
+}

@@ -1,0 +1,92 @@
+// Receives controllers' datagrams, and acknowledges each once its samples are on disk.
+import net
+import tasks
+import server/rules
+import ./batches { Batch, Report, Verdict, max_datagram_size }
+import ./state { State, database }
+
+// The datagrams that are waiting are saved together, as a "burst", so that they share one sync.
+// These limits keep a burst's change short.
+const max_burst_datagrams = 1024
+const max_burst_bytes = 128 << 10
+
+data Delivery { sender: net.Peer, batch: Batch }
+
+pub fn serve(socket: net.Socket) {
+  // One burst at a time, since samples that are saved out of order compress less well.
+  tasks.workers<List<Delivery>>(
+    max_tasks: 1,
+    limits: tasks.request_limits,
+    () => next_burst(socket),
+    burst => save_and_reply(socket, burst),
+  )
+  if not tasks.is_canceled() { panic("the controllers' socket failed") }
+}
+
+fn next_burst(socket: net.Socket) -> tasks.Next<List<Delivery>> {
+  var bytes = List<u8>(), burst = List<Delivery>()
+  match Udp.receive(socket, edit bytes, max_datagram_size) {
+    :ok(_, sender) => add_delivery(edit burst, sender, bytes)
+    :refused | :timed_out => return :not_yet
+    :closed | :canceled | :malformed => return :done
+  }
+
+  for _ in 1..max_burst_datagrams {
+    start = bytes.size
+    if start >= max_burst_bytes { break }
+    :ok(_, sender) = Udp.receive_now(socket, edit bytes, max_datagram_size) else break
+    add_delivery(edit burst, sender, bytes[start..])
+  }
+
+  :ok(burst)
+}
+
+// Anything but a batch is ignored, or two servers could answer each other's errors forever.
+fn add_delivery(edit burst: List<Delivery>, sender: net.Peer, datagram: [u8]) {
+  if batches.parse(datagram) is some(batch) { burst.push(Delivery { sender, batch }) }
+}
+
+fn save_and_reply(socket: net.Socket, burst: [Delivery]) {
+  claim before batches.acknowledgment(_, _) { save(_) returned _ }
+
+  if burst.is_empty() { return }
+
+  // A reply that can't be sent is as good as lost, and the controller sends its batch again.
+  verdicts = save(burst) catch e {
+    Log.line("can't save samples: {e}")
+    for delivery in burst {
+      _ = Udp.reply(socket, delivery.sender, batches.request_to_retry(delivery.batch.id))
+    }
+
+    return
+  }
+
+  for i, delivery in burst {
+    _ = Udp.reply(socket, delivery.sender, batches.acknowledgment(delivery.batch.id, verdicts[i]))
+  }
+}
+
+fn save(burst: [Delivery]) -> List<List<Verdict>> {
+  database.change(rules.no_caller(), (state, _) => {
+    burst.map(delivery => record(edit state, delivery.batch.reports))
+  })
+}
+
+// Returns a verdict for each line. The samples are added in order of time, so that a batch that
+// lists its newest first compresses as well as any other.
+fn record(edit state: State, reports: [Report?]) -> List<Verdict> {
+  var verdicts = List.filled(reports.size, Verdict.malformed)
+  order = List
+    .filled_by(reports.size, i => i)
+    .filter_map(i => reports[i].map(report => (report.sample.time, i)))
+    .sorted()
+  for (_, i) in order {
+    report = reports[i] else panic("only well-formed lines were listed")
+    verdicts[i] = match state.signals.get(report.signal) {
+      some(signal) => :read(state.history.add(signal, report.sample))
+      none => :undefined
+    }
+  }
+
+  verdicts
+}
