@@ -4,7 +4,7 @@ import ./samples { Outcome, Reading, Sample }
 import ./segment { Point }
 import ./signals { Signal }
 import ./stretch { Stretch }
-import ./units { Time, Value }
+import ./units { Period, Time, Value }
 
 type Key = (Size, Time)  // a signal's id, and a time
 
@@ -78,6 +78,46 @@ fn History.reading_in(self, signal: Signal, stretch: Stretch, time: Time) -> Rea
   var rows = @points.all().after((signal.id, time)).before((signal.id, end.time)).limit(1)
   to = rows.next().map(row => Point { time: row.key().1, value: row.value() }) else end
   :good(signal.definition.kind.redraw(@point_through(signal, stretch, time) else end, to, time))
+}
+
+pub type Visit = go_on | stop
+
+// Visits, in order, the points that it takes to redraw a period. Where a line crosses an edge of
+// the period, that includes the point beyond it. `visit` is also told whether the point starts a
+// line.
+pub fn History.visit_points(self, signal: Signal, period: Period, visit: fn(Point, Bool) -> Visit) {
+  @visit_stretches(signal, period, stretch => {
+    end = stretch.last.point() else return :go_on
+    if end.time < period.from or stretch.first.time > period.to { return :go_on }
+
+    if end.time > period.from and stretch.first != stretch.last {
+      start = if period.from <= stretch.first.time {
+        stretch.first.time
+      } else {
+        @point_through(signal, stretch, period.from)?.time
+          else panic("a line's first point is kept")
+      }
+
+      for row in @points.all().from((signal.id, start)).before((signal.id, end.time)) {
+        point = Point { time: row.key().1, value: row.value() }
+        if visit(point, point.time == stretch.first.time) is :stop or point.time >= period.to {
+          return :stop
+        }
+      }
+    }
+
+    visit(end, end.time == stretch.first.time)
+  })
+}
+
+// Visits, in order, the stretches that reach into a period. Where an edge of the period is between
+// two stretches, that includes the one beyond it.
+pub fn History.visit_stretches(self, signal: Signal, period: Period, visit: fn(Stretch) -> Visit) {
+  start = @stretch_through(signal, period.from)?.first.time else period.from
+  for row in @stretches.all().under(signal.id).from((signal.id, start)) {
+    stretch = row.value()
+    if visit(stretch) is :stop or stretch.last.time >= period.to { return }
+  }
 }
 
 // The stretch's latest row in `points` that isn't after `time`.

@@ -67,3 +67,25 @@ test "one sample from the far future doesn't shut out the present" {
 
   expect history.reading_at(signal, 5) == :good(7) and history.reading_at(signal, 7) is none
 }
+
+test "a switch keeps the same points in any order of arrival" (seed: u32) {
+  run = plant.run(seed, :switch)
+  var expected = List<(Point, Bool)>(), kept = List<(Point, Bool)>()
+  for i, received in run.received {
+    :good(value) = received.reading else continue
+    time = received.time
+    starts_line = not run.has_line(time - 1, time)
+    if starts_line
+        or not run.has_line(time, time + 1)
+        or run.received[i - 1].reading != received.reading {
+      expected.push((Point { time, value }, starts_line))
+    }
+  }
+
+  run.history.visit_points(run.signal, Period { from: 0, to: run.end }, (point, starts_line) => {
+    kept.push((point, starts_line))
+    :go_on
+  })
+
+  expect kept == expected
+}

@@ -101,3 +101,42 @@ test "a sample that several controllers send at once is added once" {
     expect replies.sorted() == ["ACK 1 a", "ACK 1 r", "ACK 1 r"]
   })
 }
+
+test "a delayed batch repairs the line, even if it lists its newest sample first" {
+  with_server(() => {
+    expect ask("DEFINE steam analog 0.5 60") == "OK"
+    expect send(["steam 1 10 1 good", "steam 2 20 2.2 good", "steam 6 60 2 good"]) == "ACK 1 aaa"
+    expect ask("CURVE steam 40 40 1") == "OK 1\n40 gap"
+
+    expect send(["steam 5 50 3.1 good", "steam 4 40 4 good", "steam 3 30 2.9 good"]) == "ACK 1 aaa"
+    expect ask("POINTS steam 0 99") == "OK 3\n10 1 start\n40 4 joined\n60 2 joined"
+  })
+}
+
+// This runs many times, each with a different fault inside `simulate`: a crash, a power loss, a
+// full disk or a failed sync.
+test "whatever fails, a batch is saved whole or not at all, and an acknowledged one is kept" {
+  with_server(() => {
+    expect ask("DEFINE pump switch 60", "before") == "OK"
+    expect send(["pump 1 10 0 good", "pump 4 40 0 good", "pump 5 50 0 good"]) == "ACK 1 aaa"
+    late = ["pump 2 20 1 good", "pump 3 30 0 good"]
+    reply = simulate(() => send(late))
+
+    repeat = send(late, "again")
+    expect repeat == "ACK 1 rr" or (repeat == "ACK 1 aa" and not reply.starts_with("ACK"))
+    power_loss()
+    start([])
+    expect ask("POINTS pump 0 99") == "OK 4\n10 0 start\n20 1 joined\n30 0 joined\n50 0 joined"
+  })
+}
+
+test "a dropped sample still holds the door after a power failure" {
+  with_server(() => {
+    expect ask("DEFINE steam analog 1 60", "before") == "OK"
+    expect send(["steam 1 10 0 good", "steam 2 20 1 good", "steam 3 30 0 good"]) == "ACK 1 aaa"
+    power_loss()
+    start([])
+    expect send(["steam 4 40 0 good", "steam 5 50 -0.1 good"]) == "ACK 1 aa"
+    expect ask("POINTS steam 0 99") == "OK 3\n10 0 start\n40 0 joined\n50 -0.1 joined"
+  })
+}

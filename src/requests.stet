@@ -1,9 +1,13 @@
 // Parses the lines that engineers send.
+must not panic
+
 import ./rejection { Rejection }
 import ./signals { Definition, Kind, Name }
-import ./units { Interval, Tolerance }
+import ./units { Interval, Period, Time, Tolerance }
 
-pub type Request = | define(Name, Definition)
+pub type Request = define(Name, Definition) | query(Query)
+pub type Query = signals(from: Text) | about(Name, Period, Question)
+pub type Question = points | curve(step: Interval)
 
 pub fn parse(line: [u8]) -> Request fails Rejection {
   words = (line.utf8() else fail :command).words().list()
@@ -11,6 +15,8 @@ pub fn parse(line: [u8]) -> Request fails Rejection {
   arguments = words[1..]
   request = match command {
     "DEFINE" => parse_define(arguments)
+    "SIGNALS" => parse_signals(arguments)
+    "POINTS" | "CURVE" => parse_question(command, arguments)
     else => fail :command
   }
 
@@ -26,6 +32,31 @@ fn parse_define(arguments: [Str]) -> Request? {
   }
 
   :define(try Name.of(name), Definition { kind, max_silence: try parse_interval(silence) })
+}
+
+fn parse_signals(arguments: [Str]) -> Request? {
+  match arguments {
+    [] => :query(:signals(""))
+    [from] => :query(:signals(from))
+    else => none
+  }
+}
+
+fn parse_question(command: Str, arguments: [Str]) -> Request? {
+  [name, from, to, ..] = arguments else return none
+  question: Question = match (command, arguments[3..]) {
+    ("POINTS", []) => :points
+    ("CURVE", [step]) => :curve(try parse_interval(step))
+    else => return none
+  }
+
+  :query(:about(try Name.of(name), try parse_period(from, to), question))
+}
+
+fn parse_period(from_word: Str, to_word: Str) -> Period? {
+  from = try Time.of(try units.parse(from_word))
+  to = try Time.of(try units.parse(to_word))
+  if from <= to { Period { from, to } } else { none }
 }
 
 fn parse_tolerance(word: Str) -> Tolerance? { Tolerance.of(try units.parse(word)) }

@@ -3,6 +3,8 @@ import error
 import net
 import server/listener
 import server/rules
+import server/store
+import ./queries
 import ./rejection { Rejection }
 import ./requests
 import ./state { database }
@@ -41,6 +43,7 @@ fn respond(line: [u8]) -> Text {
       database.change(rules.no_caller(), (state, _) => state.define(name, definition))
       "OK"
     }
+    :query(query) => store.read_state(database.state(), state => queries.answer(state, query))
   }
 }
 

@@ -9,6 +9,9 @@ pub const max_time = 253_402_300_800 * one  // The end of the year 9999.
 pub type Time = Int where 0 <= it <= max_time
 pub type Interval = Int where 1 <= it <= max_time
 
+// Both ends are included.
+pub data Period { from: Time, to: Time } where from <= to
+
 // Millionths of the signal's own unit.
 pub type Value = Int where -max_value <= it <= max_value
 pub type Tolerance = Int where 0 <= it <= max_value

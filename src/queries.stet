@@ -1,0 +1,95 @@
+// Answers engineers' questions from one version of the State.
+import ./rejection { Rejection }
+import ./requests { Query }
+import ./signals { Signal }
+import ./history { History }
+import ./state { State }
+import ./units { Interval, Period, format }
+
+pub const default_page_size = 10_000
+
+pub fn answer(state: State, query: Query, page_size: Int = default_page_size) -> Text {
+  require page_size >= 1
+
+  page = Page { size: page_size }
+  match query {
+    :signals(from) => list_signals(state, from, page)
+    :about(name, period, question) => {
+      signal = state.signals.get(name) else fail Rejection.undefined
+      match question {
+        :points => list_points(state.history, signal, period, page)
+        :curve(step) => list_curve(state.history, signal, period, step, page)
+      }
+    }
+  }
+}
+
+// ## Listings
+
+type Page { size: Int, rows: List<Text> = [] }
+
+fn Page.is_full(self) -> Bool { @rows.size >= @size }
+
+// `next` is where to start the next page, if there is one.
+fn Page.reply(self, next: Str? = none) -> Text {
+  var reply = "OK {@rows.size}"
+  if next is some(start) { reply.add(" more {start}") }
+  for row in @rows { reply.add("\n{row}") }
+
+  reply
+}
+
+fn list_signals(state: State, from: Str, take page: Page) -> Text {
+  for row in state.signals.all().from(from) {
+    if page.is_full() { return page.reply(row.key()) }
+    definition = row.value().definition
+    kind = match definition.kind {
+      :analog(tolerance) => "analog {format(tolerance)}"
+      :switch => "switch"
+    }
+
+    page.rows.push("{row.key()} {kind} {format(definition.max_silence)}")
+  }
+
+  page.reply()
+}
+
+fn list_points(history: History, signal: Signal, period: Period, take page: Page) -> Text {
+  var next: Text? = none
+  history.visit_points(signal, period, (point, starts_line) => {
+    if page.is_full() and point.time <= period.to {
+      next = format(point.time)
+      return :stop
+    }
+
+    page.rows.push(
+      "{format(point.time)} {format(point.value)} {if starts_line { "start" } else { "joined" }}"
+    )
+    :go_on
+  })
+
+  page.reply(next)
+}
+
+fn list_curve(
+  history: History,
+  signal: Signal,
+  period: Period,
+  step: Interval,
+  take page: Page,
+) -> Text {
+  for steps in 0..=(period.to - period.from) / step {
+    time = period.from + steps * step
+    if page.is_full() { return page.reply(format(time)) }
+    shown = match history.reading_at(signal, time) {
+      some(:good(value)) => format(value)
+      some(:uncertain) => "uncertain"
+      some(:bad) => "bad"
+      none => "gap"
+    }
+
+    page.rows.push("{format(time)} {shown}")
+  }
+
+  page.reply()
+}

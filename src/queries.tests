@@ -1,0 +1,85 @@
+import ./batches
+import ./signals { Definition }
+import ./units { one }
+
+fn add_lines(edit state: State, lines: [Str], boot: Int = 1) {
+  batch = batches.parse("BATCH 1 {boot}\n{lines.join("\n")}") else panic("it has a header")
+  for line in batch.reports {
+    report = line else panic("the line is well formed")
+    signal = state.signals.get(report.signal) else panic("the signal is defined")
+    expect state.history.add(signal, report.sample) == :added
+  }
+}
+
+fn state_with(lines: [Str]) -> State {
+  var state = State()
+  state.define("steam", Definition { kind: :analog(one / 2), max_silence: 60 * one })
+  state.define("pump", Definition { kind: :switch, max_silence: 60 * one })
+  add_lines(edit state, lines)
+  state
+}
+
+// Steam rises and falls, loses samples 6 and 7, and then has a spell of bad quality.
+fn example() -> State {
+  state_with([
+    "steam 1 10 0 good",
+    "steam 2 20 5.2 good",
+    "steam 3 30 10 good",
+    "steam 4 40 7.9 good",
+    "steam 5 50 6 good",
+    "steam 8 80 0 good",
+    "steam 9 90 0 bad",
+    "steam 10 100 0 bad",
+    "steam 11 110 2 good",
+    "steam 12 120 2 good",
+    "pump 1 10 0 good",
+    "pump 2 20 0 good",
+    "pump 3 25.000001 1 good",
+    "pump 4 30 1 good",
+  ])
+}
+
+fn ask(state: State, request: Str, page_size: Int = default_page_size) -> List<Text> {
+  :query(query) = requests.parse(request) else panic("it's a query")
+  answer(state, query, page_size).lines().map(line => copy line)
+}
+
+test "SIGNALS lists the definitions in pages" {
+  expect ask(example(), "SIGNALS") == ["OK 2", "pump switch 60", "steam analog 0.5 60"]
+  expect ask(example(), "SIGNALS", 1) == ["OK 1 more steam", "pump switch 60"]
+  expect ask(example(), "SIGNALS steam", 1) == ["OK 1", "steam analog 0.5 60"]
+}
+
+test "POINTS lists the bends, and says where each line starts" {
+  expect ask(example(), "POINTS steam 0 200") == [
+    "OK 6", "10 0 start", "30 10 joined", "50 6 joined", "80 0 start", "110 2 start",
+    "120 2 joined",
+  ]
+  expect ask(example(), "POINTS pump 0 200")
+    == ["OK 3", "10 0 start", "25.000001 1 joined", "30 1 joined"]
+}
+
+test "POINTS includes a point outside the period only if its line crosses the edge" {
+  expect ask(example(), "POINTS steam 31 32") == ["OK 2", "30 10 joined", "50 6 joined"]
+  expect ask(example(), "POINTS steam 30 30") == ["OK 1", "30 10 joined"]
+  expect ask(example(), "POINTS steam 50 79") == ["OK 1", "50 6 joined"]
+  expect ask(example(), "POINTS steam 51 79") == ["OK 0"]
+}
+
+test "a page of POINTS never says to go on from beyond the period" {
+  expect ask(example(), "POINTS steam 0 40", 1) == ["OK 1 more 30", "10 0 start"]
+  expect ask(example(), "POINTS steam 30 40", 1) == ["OK 2", "30 10 joined", "50 6 joined"]
+}
+
+test "CURVE redraws a signal at regular times, in pages" {
+  expect ask(example(), "CURVE steam 5 125 15")
+    == ["OK 9", "5 gap", "20 5", "35 9", "50 6", "65 gap", "80 0", "95 bad", "110 2", "125 gap"]
+  expect ask(example(), "CURVE pump 25 26 0.000001", 2)
+    == ["OK 2 more 25.000002", "25 0", "25.000001 1"]
+}
+
+test "a query is rejected for a signal that isn't defined, or a period that runs backward" {
+  expect ask(example(), "POINTS oil 0 1") fails Rejection.undefined
+  request = each("POINTS steam 2 1", "POINTS steam 1", "POINTS steam 1 2 3", "CURVE steam 1 2 0")
+  expect ask(example(), request) fails Rejection.arguments
+}
