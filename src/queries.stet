@@ -1,8 +1,9 @@
 // Answers engineers' questions from one version of the State.
+import ./history { History }
 import ./rejection { Rejection }
 import ./requests { Query }
+import ./samples { Gap, Sample, gap_between }
 import ./signals { Signal }
-import ./history { History }
 import ./state { State }
 import ./units { Interval, Period, format }
 
@@ -19,6 +20,7 @@ pub fn answer(state: State, query: Query, page_size: Int = default_page_size) ->
       match question {
         :points => list_points(state.history, signal, period, page)
         :curve(step) => list_curve(state.history, signal, period, step, page)
+        :gaps => list_gaps(state.history, signal, period, page)
       }
     }
   }
@@ -92,4 +94,40 @@ fn list_curve(
   }
 
   page.reply()
+}
+
+// A page ends with the gap that leads up to a stretch, and the next begins with that stretch, so
+// no row is on both.
+fn list_gaps(history: History, signal: Signal, period: Period, take page: Page) -> Text {
+  var previous: Sample? = none, next: Text? = none
+  history.visit_stretches(signal, period, stretch => {
+    (first, last) = (stretch.first, stretch.last)
+    if previous is some(earlier)
+        and gap_between(earlier, first, signal.definition.max_silence) is some(gap) {
+      page.rows.push("{format(earlier.time)} {format(first.time)} {describe(gap)}")
+    }
+
+    if first.time > period.to { return :stop }
+    if page.is_full() {
+      next = format(first.time)
+      return :stop
+    }
+
+    if last.quality() != :good and last.time >= period.from {
+      page.rows.push("{format(first.time)} {format(last.time)} {last.quality().name}")
+    }
+
+    previous = last
+    :go_on
+  })
+
+  page.reply(next)
+}
+
+fn describe(gap: Gap) -> Text {
+  match gap {
+    :missing(first, last) => "missing {first} {last}"
+    :restart => "restart"
+    :silence => "silence"
+  }
 }

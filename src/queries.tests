@@ -83,3 +83,36 @@ test "a query is rejected for a signal that isn't defined, or a period that runs
   request = each("POINTS steam 2 1", "POINTS steam 1", "POINTS steam 1 2 3", "CURVE steam 1 2 0")
   expect ask(example(), request) fails Rejection.arguments
 }
+
+test "GAPS says why each line breaks, and its pages have each row once" {
+  var state = example()
+  add_lines(edit state, ["steam 13 181 2 good"])
+  add_lines(edit state, ["steam 14 190 2 uncertain"], boot: 2)
+
+  page_size = each(1..=5)
+  var rows = List<Text>(), from = "0"
+  loop {
+    reply = ask(state, "GAPS steam {from} 200", page_size)
+    rows.extend(reply[1..])
+    ["OK", _, "more", next] = reply[0].words().list() else break
+    from = next
+  }
+
+  expect rows == [
+    "50 80 missing 6 7", "90 100 bad", "120 181 silence", "181 190 restart", "190 190 uncertain",
+  ]
+}
+
+test "GAPS lists only what reaches into the period" {
+  expect ask(example(), "GAPS steam 60 61") == ["OK 1", "50 80 missing 6 7"]
+  expect ask(example(), "GAPS steam 95 96") == ["OK 1", "90 100 bad"]
+  expect ask(example(), "GAPS steam {each("0 50", "80 89", "101 200")}") == ["OK 0"]
+}
+
+test "a gap shrinks as late samples arrive, and goes once they all have" {
+  var state = example()
+  add_lines(edit state, ["steam 7 70 2 good"])
+  expect ask(state, "GAPS steam 0 80") == ["OK 1", "50 70 missing 6 6"]
+  add_lines(edit state, ["steam 6 60 4 good"])
+  expect ask(state, "GAPS steam 0 80") == ["OK 0"]
+}
