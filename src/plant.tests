@@ -20,7 +20,7 @@ pub data Plant {
 }
 
 // Samples that are mostly good and regular, with some faults, restarts and silences.
-fn generate(edit rng: random.Rng, kind: Kind) -> List<Sample> {
+fn generate(edit rng: random.Rng, kind: Kind, scale: Int) -> List<Sample> {
   var made = List<Sample>(), boot = 0, number = 0, time = 0, value = 0, fault: Reading? = none
   for _ in 0..rng.below(60) {
     number += 1
@@ -42,7 +42,7 @@ fn generate(edit rng: random.Rng, kind: Kind) -> List<Sample> {
       else => {}
     }
 
-    made.push(Sample { boot, number, time, reading: fault else :good(value) })
+    made.push(Sample { boot, number, time, reading: fault else :good(value * scale) })
   }
 
   made
@@ -68,19 +68,20 @@ fn transmit(edit rng: random.Rng, sent: [Sample]) -> List<Sample> {
   prompt + late
 }
 
-pub fn run(seed: u32, kind: Kind) -> Plant {
+// Each value is a small multiple of `scale`.
+pub fn run(seed: u32, kind: Kind, scale: Int = 1) -> Plant {
   var rng = random.new(seed), history = History()
 
   // The signals on either side mustn't show through.
   for id in [0, 2] {
-    for sample in generate(edit rng, kind).first_items(5) {
+    for sample in generate(edit rng, kind, scale).first_items(5) {
       _ = history.add(signal_of(kind, id), sample)
     }
   }
 
   signal = signal_of(kind)
   var received = List<Sample>()
-  sent = generate(edit rng, kind)
+  sent = generate(edit rng, kind, scale)
   for sample in transmit(edit rng, sent) {
     expect history.add(signal, sample) == if received.has(sample) { :repeated } else { :added }
     received.push_unique(sample)

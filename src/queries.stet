@@ -1,8 +1,10 @@
 // Answers engineers' questions from one version of the State.
+import ./average { Average }
 import ./history { History }
 import ./rejection { Rejection }
 import ./requests { Query }
 import ./samples { Gap, Sample, gap_between }
+import ./segment { Point }
 import ./signals { Signal }
 import ./state { State }
 import ./units { Interval, Period, format }
@@ -21,6 +23,7 @@ pub fn answer(state: State, query: Query, page_size: Int = default_page_size) ->
         :points => list_points(state.history, signal, period, page)
         :curve(step) => list_curve(state.history, signal, period, step, page)
         :gaps => list_gaps(state.history, signal, period, page)
+        :average => report_average(state.history, signal, period)
       }
     }
   }
@@ -130,4 +133,21 @@ fn describe(gap: Gap) -> Text {
     :restart => "restart"
     :silence => "silence"
   }
+}
+
+// ## Summaries
+
+fn report_average(history: History, signal: Signal, period: Period) -> Text {
+  var total = Average(), previous: Point? = none
+  history.visit_points(signal, period, (point, starts_line) => {
+    if not starts_line and previous is some(from) {
+      total.add(signal.definition.kind, from, point, period)
+    }
+
+    previous = point
+    :go_on
+  })
+
+  value = total.value() else return "OK none 0"
+  "OK {format(value)} {format(total.covered)}"
 }

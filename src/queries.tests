@@ -1,5 +1,6 @@
 import ./batches
-import ./signals { Definition }
+import ./plant
+import ./signals { Definition, Kind }
 import ./units { one }
 
 fn add_lines(edit state: State, lines: [Str], boot: Int = 1) {
@@ -115,4 +116,59 @@ test "a gap shrinks as late samples arrive, and goes once they all have" {
   expect ask(state, "GAPS steam 0 80") == ["OK 1", "50 70 missing 6 6"]
   add_lines(edit state, ["steam 6 60 4 good"])
   expect ask(state, "GAPS steam 0 80") == ["OK 0"]
+}
+
+test "AVERAGE weighs by time, and counts only the time that a line covers" {
+  expect ask(example(), "AVERAGE steam 0 200") == ["OK 5.6 50"]
+  expect ask(example(), "AVERAGE steam 12 16") == ["OK 2 4"]
+  expect ask(example(), "AVERAGE pump 22.000001 26.000001") == ["OK 0.25 4"]
+  expect ask(example(), "AVERAGE steam {each("50 110", "20 20", "120 999")}") == ["OK none 0"]
+}
+
+test "AVERAGE is exact for the largest value over the longest time" {
+  value = each("1000000000000", "-1000000000000")
+  var state = State()
+  state.define("flow", Definition { kind: :analog(units.max_value), max_silence: units.max_time })
+  add_lines(edit state, [
+    "flow 1 0 {value} good",
+    "flow 2 1 0 good",
+    "flow 3 253402300800 {value} good",
+  ])
+  expect ask(state, "AVERAGE flow 0 253402300800") == ["OK {value} 253402300800"]
+}
+
+test "AVERAGE is within the tolerance of the average of the samples themselves" (
+  seed: u32,
+  from: u8,
+  length: u8,
+) {
+  (kind, tolerance) = each((Kind.analog(0), 0), (Kind.analog(4 * one), 4 * one), (Kind.switch, 0))
+  run = plant.run(seed, kind, scale: one)
+  period = Period { from, to: Int(from) + length }
+
+  // Add up each microsecond by the value in the middle of it.
+  var area = 0.0, covered = 0
+  for time in period.from..period.to {
+    if not run.has_line(time, time + 1) { continue }
+    at = run.received.partition_point(sample => sample.time <= time)
+    (earlier, later) = (run.received[at - 1], run.received[at])
+    (:good(start), :good(end)) = (earlier.reading, later.reading) else panic("they have a line")
+    share = if kind is :switch {
+      0.0
+    } else {
+      (F64(time - earlier.time) + 0.5) / F64(later.time - earlier.time)
+    }
+
+    area += F64(start) + F64(end - start) * share
+    covered += 1
+  }
+
+  reply = report_average(run.history, run.signal, period)
+  words = reply.words().list()
+  expect units.parse(words[2]) == covered
+  match units.parse(words[1]) {
+    // The edges are rounded down to a millionth, and the average to the nearest.
+    some(value) => expect (F64(value) - area / F64(covered)).abs() <= F64(tolerance) + 1.5
+    none => expect covered == 0
+  }
 }

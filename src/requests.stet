@@ -7,7 +7,7 @@ import ./units { Interval, Period, Time, Tolerance }
 
 pub type Request = define(Name, Definition) | query(Query)
 pub type Query = signals(from: Text) | about(Name, Period, Question)
-pub type Question = points | curve(step: Interval) | gaps
+pub type Question = points | curve(step: Interval) | gaps | average
 
 pub fn parse(line: [u8]) -> Request fails Rejection {
   words = (line.utf8() else fail :command).words().list()
@@ -16,7 +16,7 @@ pub fn parse(line: [u8]) -> Request fails Rejection {
   request = match command {
     "DEFINE" => parse_define(arguments)
     "SIGNALS" => parse_signals(arguments)
-    "POINTS" | "CURVE" | "GAPS" => parse_question(command, arguments)
+    "POINTS" | "CURVE" | "GAPS" | "AVERAGE" => parse_question(command, arguments)
     else => fail :command
   }
 
@@ -48,6 +48,7 @@ fn parse_question(command: Str, arguments: [Str]) -> Request? {
     ("POINTS", []) => :points
     ("CURVE", [step]) => :curve(try parse_interval(step))
     ("GAPS", []) => :gaps
+    ("AVERAGE", []) => :average
     else => return none
   }
 
