@@ -7,7 +7,8 @@ import ./samples { Gap, Sample, gap_between }
 import ./segment { Point }
 import ./signals { Signal }
 import ./state { State }
-import ./units { Interval, Period, format }
+import ./thinning { Thinning }
+import ./units { Interval, Period, Tolerance, format }
 
 pub const default_page_size = 10_000
 
@@ -24,6 +25,7 @@ pub fn answer(state: State, query: Query, page_size: Int = default_page_size) ->
         :curve(step) => list_curve(state.history, signal, period, step, page)
         :gaps => list_gaps(state.history, signal, period, page)
         :average => report_average(state.history, signal, period)
+        :savings(looser) => report_savings(state.history, signal, period, looser)
       }
     }
   }
@@ -150,4 +152,22 @@ fn report_average(history: History, signal: Signal, period: Period) -> Text {
 
   value = total.value() else return "OK none 0"
   "OK {format(value)} {format(total.covered)}"
+}
+
+// The dropped samples are gone, so this compresses the kept points again, in two ways. `safe` uses
+// only the extra tolerance, which would keep every original sample within `looser`. `estimate` uses
+// all of it, as if the kept points were the only samples.
+fn report_savings(history: History, signal: Signal, period: Period, looser: Tolerance) -> Text {
+  :analog(tolerance) = signal.definition.kind else fail Rejection.switch
+  if looser < tolerance { fail Rejection.tighter }
+
+  var kept = 0, safe = Thinning(looser - tolerance), estimate = Thinning(looser)
+  history.visit_points(signal, period, (point, starts_line) => {
+    kept += 1
+    safe.add(point, starts_line)
+    estimate.add(point, starts_line)
+    :go_on
+  })
+
+  "OK kept {kept} safe {safe.count} estimate {estimate.count}"
 }

@@ -172,3 +172,18 @@ test "AVERAGE is within the tolerance of the average of the samples themselves" 
     none => expect covered == 0
   }
 }
+
+test "SAVINGS counts the points that a looser tolerance would leave, and never bridges a gap" {
+  // The peak is 7 above the line that would replace it, and the signal's own tolerance is 0.5.
+  expect ask(example(), "SAVINGS steam 0 200 {each("0.5", "6.9")}")
+    == ["OK kept 6 safe 6 estimate 6"]
+  expect ask(example(), "SAVINGS steam 0 200 {each("7", "7.4")}") == ["OK kept 6 safe 6 estimate 5"]
+  expect ask(example(), "SAVINGS steam 0 200 {each("7.5", "999")}")
+    == ["OK kept 6 safe 5 estimate 5"]
+  expect ask(example(), "SAVINGS steam 60 70 9") == ["OK kept 0 safe 0 estimate 0"]
+}
+
+test "SAVINGS is rejected for a switch, or a tighter tolerance" {
+  expect ask(example(), "SAVINGS pump 0 200 1") fails Rejection.switch
+  expect ask(example(), "SAVINGS steam 0 200 0.4") fails Rejection.tighter
+}

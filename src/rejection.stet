@@ -5,3 +5,5 @@ pub type Rejection =
   | undefined  // There's no such signal.
   | exists     // The signal already has a different definition.
   | full       // There's no room for another signal.
+  | switch     // A switch has no tolerance to loosen.
+  | tighter    // The tolerance is tighter than the signal's own.

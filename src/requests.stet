@@ -7,7 +7,7 @@ import ./units { Interval, Period, Time, Tolerance }
 
 pub type Request = define(Name, Definition) | query(Query)
 pub type Query = signals(from: Text) | about(Name, Period, Question)
-pub type Question = points | curve(step: Interval) | gaps | average
+pub type Question = points | curve(step: Interval) | gaps | average | savings(looser: Tolerance)
 
 pub fn parse(line: [u8]) -> Request fails Rejection {
   words = (line.utf8() else fail :command).words().list()
@@ -16,7 +16,7 @@ pub fn parse(line: [u8]) -> Request fails Rejection {
   request = match command {
     "DEFINE" => parse_define(arguments)
     "SIGNALS" => parse_signals(arguments)
-    "POINTS" | "CURVE" | "GAPS" | "AVERAGE" => parse_question(command, arguments)
+    "POINTS" | "CURVE" | "GAPS" | "AVERAGE" | "SAVINGS" => parse_question(command, arguments)
     else => fail :command
   }
 
@@ -49,6 +49,7 @@ fn parse_question(command: Str, arguments: [Str]) -> Request? {
     ("CURVE", [step]) => :curve(try parse_interval(step))
     ("GAPS", []) => :gaps
     ("AVERAGE", []) => :average
+    ("SAVINGS", [looser]) => :savings(try parse_tolerance(looser))
     else => return none
   }
 
