@@ -1,0 +1,138 @@
+#!/usr/bin/env python3
+"""Runs the built server on real sockets. Several controllers send the largest datagrams at once,
+some of them late, and the server is killed partway. Then every sample is checked against the
+points that were kept. The test runner sets PROGRAM and PORT."""
+import bisect
+import math
+import os
+import random
+import socket
+import subprocess
+from collections import namedtuple
+from concurrent.futures import ThreadPoolExecutor
+
+ADDRESS = ("127.0.0.1", int(os.environ["PORT"]))
+MAX_DATAGRAM = 65_507
+SAMPLES = 30_000
+START = 1_800_000_000
+END = START + SAMPLES - 1
+TOLERANCES = {"steam": 20, "flue": 5, "exact": 0, "pump": None}  # A switch has none.
+
+Sample = namedtuple("Sample", "number time value quality")
+
+
+def start_server():
+    address = "%s:%d" % ADDRESS
+    command = [os.environ["PROGRAM"], "--controllers", address, "--engineers", address]
+    server = subprocess.Popen(command, stdout=subprocess.PIPE)
+    assert server.stdout.readline().startswith(b"listening")
+    return server
+
+
+def ask(request, has_rows=False):
+    with socket.create_connection(ADDRESS, timeout=60) as connection:
+        connection.sendall(request.encode() + b"\n")
+        reader = connection.makefile()
+        header = reader.readline().split()
+        assert header[0] == "OK", (request, header)
+        return header, [reader.readline().split() for _ in range(int(header[1]) if has_rows else 0)]
+
+
+def all_pages(command, name, step=""):
+    rows, start = [], START
+    while True:
+        header, page = ask(f"{command} {name} {start} {END} {step}", has_rows=True)
+        rows += page
+        if "more" not in header:
+            return rows
+        start = header[3]
+
+
+def generate(name):
+    rng, samples, value = random.Random(name), [], 0
+    for number in range(SAMPLES):
+        if TOLERANCES[name] is None:
+            value ^= rng.random() < 0.02
+        else:
+            value = round(1000 * math.sin(number / 300) + rng.gauss(0, 3))
+        quality = "bad" if number % 5000 >= 4950 else "good"
+        if rng.random() > 0.001:  # The others are lost for good.
+            samples.append(Sample(number, START + number, value, quality))
+    return samples
+
+
+def send(name, batches):
+    with socket.socket(type=socket.SOCK_DGRAM) as controller:
+        controller.connect(ADDRESS)
+        controller.settimeout(2)
+        for batch_id, batch in enumerate(batches):
+            lines = "".join(f"{name} {s.number} {s.time} {s.value} {s.quality}\n" for s in batch)
+            datagram = f"BATCH {batch_id} 1\n{lines}".encode().ljust(MAX_DATAGRAM)
+            verdicts = deliver(controller, batch_id, datagram)
+            assert verdicts in ("a" * len(batch), "r" * len(batch)), verdicts
+
+
+def deliver(controller, batch_id, datagram):
+    for _ in range(30):
+        controller.send(datagram)
+        try:
+            reply = controller.recv(MAX_DATAGRAM).decode().split()
+        except socket.timeout:
+            continue
+        if reply[:2] == ["ACK", str(batch_id)]:
+            return reply[2]
+    raise AssertionError("the batch was never acknowledged")
+
+
+def check(name, samples):
+    tolerance = TOLERANCES[name]
+    points = [(int(time), int(value), mark) for time, value, mark in all_pages("POINTS", name)]
+    times = [time for time, _, _ in points]
+    good = {sample.time: sample.value for sample in samples if sample.quality == "good"}
+    for time, value in good.items():
+        at = bisect.bisect_left(times, time)
+        (t0, v0, _), (t1, v1, mark) = points[at - 1], points[at]
+        if time == t1:
+            assert value == v1, (name, time)
+        elif tolerance is None:
+            assert mark == "joined" and value == v0, (name, time)
+        else:
+            error = abs((v0 - value) * (t1 - t0) + (v1 - v0) * (time - t0))
+            assert mark == "joined" and error <= tolerance * (t1 - t0), (name, time)
+
+    for (t0, _, _), (t1, _, mark) in zip(points, points[1:]):
+        assert mark == "start" or all(time in good for time in range(t0, t1)), (name, t0)
+
+    curve = all_pages("CURVE", name, step=1)
+    assert [int(time) for time, shown in curve if shown not in ("gap", "bad")] == list(good)
+    return len(points)
+
+
+def main():
+    samples = {name: generate(name) for name in TOLERANCES}
+    batches = {
+        name: [series[i : i + 1900] for i in range(0, len(series), 1900)]
+        for name, series in samples.items()
+    }
+    server = start_server()
+    try:
+        for name, tolerance in TOLERANCES.items():
+            ask(f"DEFINE {name} {'switch' if tolerance is None else f'analog {tolerance}'} 60")
+
+        with ThreadPoolExecutor() as pool:
+            list(pool.map(lambda name: send(name, batches[name][::2]), batches))
+            server.kill()
+            server.wait()
+            server = start_server()
+            list(pool.map(lambda name: send(name, batches[name][::-1]), batches))
+
+        kept = {name: check(name, series) for name, series in samples.items()}
+        assert kept["steam"] < SAMPLES / 50, kept
+        server.terminate()
+        assert server.wait(timeout=20) == 0
+    finally:
+        server.kill()
+
+
+if __name__ == "__main__":
+    main()
