@@ -1,4 +1,4 @@
-// All that's stored of the signals' samples. Both tables only grow, so they're on disk.
+// All that's stored of the signals' samples. It keeps growing, so it's on disk.
 import server/store
 import ./samples { Outcome, Reading, Sample }
 import ./segment { Point }
@@ -13,6 +13,8 @@ pub type History {
   stretches: store.Table<Key, Stretch, store.OnDisk> = store.Table(),
   // The points that each good stretch keeps, apart from its last.
   points: store.Table<Key, Value, store.OnDisk> = store.Table(),
+  // For each signal, the start of the stretch that a sample last fell in. It's only for speed.
+  bookmarks: store.Table<Size, Time> = store.Table(),
 }
 
 pub History is store.Tables
@@ -24,6 +26,7 @@ pub fn History.new() -> History { History {} }
 pub fn History.add(edit self, signal: Signal, sample: Sample) -> Outcome {
   earlier = @stretch_through(signal, sample.time)
   if earlier is some(around) and sample.time <= around.last.time {
+    @bookmark(signal, around)
     return if @accounts_for(signal, around, sample) { :repeated } else { :conflicting }
   }
 
@@ -39,7 +42,13 @@ pub fn History.add(edit self, signal: Signal, sample: Sample) -> Outcome {
   }
 
   @stretches.put((signal.id, stretch.first.time), stretch)
+  @bookmark(signal, stretch)
   :added
+}
+
+fn History.bookmark(edit self, signal: Signal, stretch: Stretch) {
+  start = stretch.first.time
+  if @bookmarks.get(signal.id) != start { @bookmarks.put(signal.id, start) }
 }
 
 // If two stretches join, this updates their points, and returns the stretch for the caller to save.
@@ -133,6 +142,16 @@ fn History.point_through(self, signal: Signal, stretch: Stretch, time: Time) -> 
 // The latest stretch that doesn't start after `time`.
 fn History.stretch_through(self, signal: Signal, time: Time) -> Stretch? {
   var rows = @stretches.all().under(signal.id).through((signal.id, time)).reversed().limit(1)
+
+  // Each gap that was closed leaves a removed row inside its stretch, which a walk has to step over
+  // until the store's files are merged. So don't walk through the bookmarked stretch.
+  if @bookmarks.get(signal.id) is some(start) and start <= time {
+    bookmarked = @stretches.get((signal.id, start)) else panic("`add` keeps the bookmark current")
+    if time <= bookmarked.last.time { return bookmarked }
+    rows = rows.after((signal.id, bookmarked.last.time))
+    return rows.next()?.value() else bookmarked
+  }
+
   rows.next()?.value()
 }
 
