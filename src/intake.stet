@@ -2,6 +2,7 @@
 import net
 import tasks
 import server/rules
+import server/saved_state
 import ./batches { Batch, Report, Verdict, max_datagram_size }
 import ./state { State, database }
 
@@ -67,6 +68,8 @@ fn save_and_reply(socket: net.Socket, burst: [Delivery]) {
 }
 
 fn save(burst: [Delivery]) -> List<List<Verdict>> {
+  claim if succeeds { saved_state.Database.change returned _ }
+
   database.change(rules.no_caller(), (state, _) => {
     burst.map(delivery => record(edit state, delivery.batch.reports))
   })

@@ -12,7 +12,10 @@ pub spec fn is_between(kind: Kind, from: Point, to: Point, sample: Point) -> Boo
 // That holds of the value that an engineer is given, and not just of the exact line.
 pub proof fn redrawn_within_tolerance(kind: Kind, from: Point, to: Point, sample: Point) {
   require is_between(kind, from, to, sample)
-  claim (kind.redraw(from, to, sample.time) - sample.value).abs() <= kind.tolerance()
+  claim match kind {
+    :analog(tolerance) => (kind.redraw(from, to, sample.time) - sample.value).abs() <= tolerance
+    :switch => kind.redraw(from, to, sample.time) == sample.value
+  }
 }
 
 pub spec fn is_redrawn(kind: Kind, line: [Point], sample: Point) -> Bool {

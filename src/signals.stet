@@ -24,6 +24,10 @@ pub fn Kind.tolerance(self) -> Tolerance {
 pub fn Kind.redraw(self, from: Point, to: Point, time: Time) -> Value {
   require from.time <= time <= to.time
 
+  // The curve goes through the kept points.
+  claim if time == to.time { result == to.value }
+  claim if time == from.time and time < to.time { result == from.value }
+
   if time == to.time { return to.value }
   match self {
     :analog(_) => segment.value_at(from, to, time)

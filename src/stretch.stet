@@ -40,6 +40,11 @@ pub fn Stretch.join(self, later: Stretch, definition: Definition) -> Joint? {
     joint.stretch.first == @first and joint.stretch.last == later.last
   }
 
+  // However quality is worked out, no line runs into or out of a reading that isn't good.
+  claim if result is not none {
+    (@last.reading is :good(_)) == (later.first.reading is :good(_))
+  }
+
   // **Repairs.** A kept point is only dropped once it turns out that a switch didn't change there.
   claim if result is some(joint) and joint.drop is some(time) {
     definition.kind is :switch and time == later.first.time and later.first.reading == @last.reading
