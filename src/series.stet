@@ -47,6 +47,8 @@ pub fn compress(kind: Kind, samples: [Point]) -> List<Point> {
   var compressor = Compressor.needed(first), kept = List<Point>()
   for at in 1..samples.size {
     invariant compressor.tip() == samples[at - 1]
+
+    // The open line starts at the last kept point, so what it protects is what gets drawn.
     invariant continues(kind, kept, compressor)
     invariant is_in_order(kept)
     invariant every point in kept { samples.has(point) }
@@ -104,6 +106,7 @@ proof fn safe_is_redrawn(kind: Kind, kept: [Point], compressor: Compressor) {
       is_redrawn(kind, kept + [compressor.tip()], sample)
     }
   } by {
+    // This is where the door's slopes become a distance from the line.
     if compressor is :swinging(door) and door.protects(sample) { protected_is_near(door, sample) }
   }
 }
