@@ -140,3 +140,26 @@ test "a dropped sample still holds the door after a power failure" {
     expect ask("POINTS steam 0 99") == "OK 3\n10 0 start\n40 0 joined\n50 -0.1 joined"
   })
 }
+
+test "a definition that can't be saved isn't listed" {
+  with_server(() => {
+    set_disk_fault(:full)
+    expect ask("DEFINE pump switch 60") == "ERR unavailable"
+    expect ask("SIGNALS") == "OK 0"
+  })
+}
+
+test "batches that arrive at once, in any order, leave a switch with just its changes" {
+  with_server(() => {
+    expect ask("DEFINE pump switch 60") == "OK"
+    parts = [
+      ["pump 1 10 0 good", "pump 2 20 1 good"],
+      ["pump 3 30 1 good", "pump 4 40 1 good"],
+      ["pump 5 50 0 good", "pump 6 60 0 uncertain"],
+    ]
+    replies = simulate(only: [], () => tasks.map_index(3, i => send(parts[i], "plc-{i}")))
+    expect replies.all(reply => reply == "ACK 1 aa")
+    expect ask("POINTS pump 0 99") == "OK 3\n10 0 start\n20 1 joined\n50 0 joined"
+    expect ask("CURVE pump 50 60 5") == "OK 3\n50 0\n55 gap\n60 uncertain"
+  })
+}
