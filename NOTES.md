@@ -7,9 +7,21 @@
 - **May a tolerance change?** Not today. A tighter one couldn't be met for the samples that are already dropped.
 
 ## Rules that must always hold
-1. Every good sample that the server accepted lies within its signal's tolerance of the redrawn curve.
+1. Every good sample that the server added lies within its signal's tolerance of the redrawn curve.
 2. No line is drawn across a gap or a stretch of bad quality, and no average counts that time.
 3. Every change of a switch is kept, with its exact time.
 4. Late samples close the gap that they belong in, whatever order they come in, and sending one twice changes nothing.
-5. A sample that was acknowledged is never lost, even if the power fails.
+5. A sample that was acknowledged as added is never lost, even if the power fails.
 6. While samples come in order, a point inside a line is kept only if a straight line past it would stray too far.
+
+## Other rules
+- A line's first and last samples are always kept. A switch holds its value only as far as its last good sample, so a controller should repeat it within the signal's silence.
+- When a gap in an analog signal closes, the point where the line had resumed stays even if it's no bend, unless it was a lone sample. The samples after it are gone, and were measured against it. So late samples compress best when their batches come oldest first.
+- A switch may have any values, such as 0, 1 and 2. With 0 and 1, its average is the share of the time that it was on.
+- A sample counts as a repeat if its time and number both fall in one recorded stretch, and it agrees with the curve there. The original may be gone, so the two aren't compared.
+- A sample at a time that no stretch covers is always added, whatever its number, and however far that is from the server's clock.
+- GAPS doesn't list the time before a signal's first sample or after its last, or between two neighbors of different quality. CURVE shows all three as `gap`.
+- A redrawn value is rounded down to a millionth, and an average to the nearest.
+- There can be 100,000 signals, and neither they nor their history is ever removed.
+- A datagram without a header gets no reply, and no reply is longer than its datagram.
+- An engineer's connection is closed after a line of over 1,024 bytes, or ten idle minutes.

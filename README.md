@@ -1,3 +1,80 @@
 # Keeping Only the Bends
 
-A plant data collector that stores only the points needed to redraw each signal within a tolerance.
+A plant data collector. Controllers send numbered samples over UDP, and the server keeps only the points that it takes to redraw each signal within its tolerance, by swinging door compression. A switch keeps every change, and late samples close the gaps that they belong in. Engineers read curves, averages and possible savings over TCP.
+
+## Try it
+
+    stet build
+    tmp/main --controllers 127.0.0.1:7001 --engineers 127.0.0.1:7002 --data data
+
+There's no sign-in, so listen only on a network that you trust. Then, in bash:
+
+    exec 3<>/dev/udp/127.0.0.1/7001 4<>/dev/tcp/127.0.0.1/7002
+    send() { cat >&3 <<< "$1"; timeout 0.3 cat <&3; }
+    ask() { echo "$1" >&4; timeout 0.3 cat <&4; }
+
+    ask 'DEFINE steam analog 0.5 60'  # OK
+    send $'BATCH 1 1\nsteam 1 10 1 good\nsteam 2 20 2.2 good\nsteam 5 50 2 good'  # ACK 1 aaa
+    ask 'GAPS steam 0 99'             # OK 1 / 20 50 missing 3 4
+    send $'BATCH 2 1\nsteam 3 30 2.9 good\nsteam 4 40 4 good'  # ACK 2 aa
+    ask 'POINTS steam 0 99'           # OK 3 / 10 1 start / 40 4 joined / 50 2 joined
+    ask 'CURVE steam 25 65 20'        # OK 3 / 25 2.5 / 45 3 / 65 gap
+    ask 'AVERAGE steam 0 99'          # OK 2.625 40
+    ask 'SAVINGS steam 0 99 2.5'      # OK kept 3 safe 3 estimate 2
+
+## The protocol
+
+Both sides speak lines of words. A time is in seconds since 1970, up to the year 9999, and a value is within ±10¹². Both are exact decimals of up to six places, and more places are refused. A signal's name has up to 128 letters, digits and `._-/:`.
+
+### Controllers
+
+Each datagram is a batch, which may mix signals, in any order:
+
+    BATCH id boot
+    signal number time value quality
+    …
+
+- `id` is any whole number, and comes back in the reply.
+- `number` goes up by one with each sample of that signal.
+- `boot` is a whole number that has to change whenever the numbering starts again. Late samples go with the boot that they were taken in.
+- `quality` is `good`, `uncertain` or `bad`. Only a good sample's value is read.
+
+Once the batch is on disk, the reply is `ACK id` and a letter for each line: `a` added, `r` a repeat, `c` in conflict with what's recorded for that time, `u` an undefined signal, or `m` malformed. After `RETRY id` or no reply, send the batch again, which is always safe.
+
+### Engineers
+
+| Request | Reply |
+|-|-|
+| `DEFINE name analog tolerance silence`, `DEFINE name switch silence` | `OK`. Samples that are more than `silence` seconds apart have a gap between them. |
+| `SIGNALS [from]` | A listing of the definitions, by name. |
+| `POINTS name from to` | A listing of the kept points, as `time value start` or, if a line leads to it, `time value joined`. Where a line crosses `from` or `to`, the point beyond is included. |
+| `CURVE name from to step` | A listing of `time value` every `step` seconds. Where there's no line, the value is `gap`, `uncertain` or `bad`. |
+| `GAPS name from to` | A listing of `from to reason`, where the reason is `missing first last`, `restart`, `silence`, `uncertain` or `bad`. |
+| `AVERAGE name from to` | `OK value seconds`: the curve's time-weighted average, and how much of the period had a line. It's `OK none 0` if none did. |
+| `SAVINGS name from to tolerance` | `OK kept n safe n estimate n`: the points kept now, those left if they were thinned with every sample still within that tolerance, and about how many it would have kept from the start. |
+
+A listing is `OK n` and then n lines. After about 10,000 it stops, with the header `OK n more next`, and you ask again with `next` as `from`.
+
+A rejection is `ERR` and a word that src/rejection.stet explains. `ERR command` also closes the connection. `ERR unavailable` means to try again later.
+
+## How sure each rule is
+
+**Proved:**
+- For any unbroken series of good samples, the points that the compressor keeps are real samples, and redraw every other one within the tolerance, rounding included. They have every change of a switch, with its exact time (src/series.stet).
+- Two stretches of samples are joined exactly when their numbers follow on in the same boot, their quality is the same, and they're no further apart than the signal allows. Joining drops a kept point only where a switch turns out not to have changed (src/stretch.stet).
+- A batch is acknowledged only after the store has reported its change saved (src/intake.stet). The store itself is trusted.
+- No datagram or request can make a parser panic.
+
+**Only tested:**
+- Storing those points and finding them again, and so the rules from end to end. Generated samples are lost, repeated and delayed, and the curve is compared with each of them. test/plant.py does the same to the built server.
+- That a point is kept only when a line past it would stray, by comparison with a compressor that remembers every sample.
+- That acknowledged samples survive crashes, power failures and full disks.
+- What the parsers read, and the listings, averages and savings.
+
+**Checked at run time:** a signal is never redefined or removed.
+
+On one core, it took over 100,000 samples a second in large batches. With ten million points stored it used 120 MB of memory, and averaged them all in under two seconds.
+
+## The code
+
+Samples pass through `intake` and `batches` to `history`, which stores them as a `stretch` of samples with no gap. Each good stretch has a `compressor`, which uses a `door` for an analog signal. Requests pass through `talk` and `requests` to `queries`.
