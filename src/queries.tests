@@ -183,6 +183,33 @@ test "SAVINGS counts the points that a looser tolerance would leave, and never b
   expect ask(example(), "SAVINGS steam 60 70 9") == ["OK kept 0 safe 0 estimate 0"]
 }
 
+// A signal named "flow", whose samples are numbered from 1 and ten seconds apart. A value of "_" is
+// a sample that was lost.
+fn flow_with(tolerance: Str, values: Str) -> State {
+  :define(name, definition) =
+    requests.parse("DEFINE flow analog {tolerance} 60") else panic("it's a definition")
+  var state = State()
+  state.define(name, definition)
+  for i, value in values.words().list() {
+    if value != "_" {
+      add_lines(edit state, ["flow {i + 1} {(i + 1) * 10} {value} good"])
+    }
+  }
+
+  state
+}
+
+fn savings(state: State, asked: Str) -> Text { ask(state, "SAVINGS flow 0 99 {asked}").join("\n") }
+
+test "SAVINGS estimates no saving for leaving the tolerance as it is" {
+  state = flow_with("3", "0 -3 1 0 -3 1 0")
+  expect savings(state, "3") == "OK kept 5 safe 5 estimate 5"
+  expect savings(state, "3.5") == "OK kept 5 safe 5 estimate 5"
+  expect savings(state, "5") == "OK kept 5 safe 5 estimate 2"
+  expect savings(state, "6") == "OK kept 5 safe 2 estimate 2"
+  expect savings(state, "2.9") fails Rejection.tighter
+}
+
 test "SAVINGS is rejected for a switch, or a tighter tolerance" {
   expect ask(example(), "SAVINGS pump 0 200 1") fails Rejection.switch
   expect ask(example(), "SAVINGS steam 0 200 0.4") fails Rejection.tighter
