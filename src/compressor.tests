@@ -1,3 +1,5 @@
+import ./slow
+
 type Small = Int where -8 <= it <= 8
 type SmallTolerance = Int where 0 <= it <= 4
 type Pause = Int where 1 <= it <= 5
@@ -25,26 +27,6 @@ test "a switch keeps its ends and its changes, and nothing else" (states: List<B
   expect kept_times(:switch, values) == expected
 }
 
-// Remembers every sample, and tries each line against all those that it passes.
-fn slow_compress(tolerance: Int, samples: [Point]) -> List<Point> {
-  if samples.size <= 2 { return copy samples }
-  var kept: List<Point> = [samples[0]], start = 0
-  for end in 2..samples.size {
-    (from, to) = (samples[start], samples[end])
-    strays = samples[start..end].any(sample => {
-      on_line = from.value * (to.time - sample.time) + to.value * (sample.time - from.time)
-      (on_line - sample.value * (to.time - from.time)).abs() > tolerance * (to.time - from.time)
-    })
-
-    if strays {
-      start = end - 1
-      kept.push(samples[start])
-    }
-  }
-
-  kept + [samples[samples.size - 1]]
-}
-
 test "a point is kept exactly when a line past it would stray" (
   tolerance: SmallTolerance,
   moves: List<(Pause, Small)>,
@@ -56,5 +38,5 @@ test "a point is kept exactly when a line past it would stray" (
     samples.push(Point { time, value })
   }
 
-  expect compress(:analog(tolerance), samples) == slow_compress(tolerance, samples)
+  expect compress(:analog(tolerance), samples) == slow.compress(tolerance, samples)
 }

@@ -7,7 +7,7 @@ import ./samples { Gap, Sample, gap_between }
 import ./segment { Point }
 import ./signals { Signal }
 import ./state { State }
-import ./thinning { Thinning }
+import ./thinning { Thinning, estimate_tolerance }
 import ./units { Interval, Period, Tolerance, format }
 
 pub const default_page_size = 10_000
@@ -161,7 +161,8 @@ fn report_savings(history: History, signal: Signal, period: Period, looser: Tole
   :analog(tolerance) = signal.definition.kind else fail Rejection.switch
   if looser < tolerance { fail Rejection.tighter }
 
-  var kept = 0, safe = Thinning(looser - tolerance), estimate = Thinning(looser)
+  var kept = 0, safe = Thinning(looser - tolerance)
+  var estimate = Thinning(estimate_tolerance(tolerance, looser))
   history.visit_points(signal, period, (point, starts_line) => {
     kept += 1
     safe.add(point, starts_line)

@@ -1,6 +1,7 @@
 import ./batches
-import ./plant
+import ./plant { Plant }
 import ./signals { Definition, Kind }
+import ./slow
 import ./units { one }
 
 fn add_lines(edit state: State, lines: [Str], boot: Int = 1) {
@@ -208,6 +209,67 @@ test "SAVINGS estimates no saving for leaving the tolerance as it is" {
   expect savings(state, "5") == "OK kept 5 safe 5 estimate 2"
   expect savings(state, "6") == "OK kept 5 safe 2 estimate 2"
   expect savings(state, "2.9") fails Rejection.tighter
+}
+
+type SmallTolerance = Int where 0 <= it <= 12
+
+test "at a signal's own tolerance, the estimate is the safe count, over any period" (
+  seed: u32,
+  own: SmallTolerance,
+  from: u8,
+  length: u8,
+) {
+  run = plant.run(seed, :analog(own))
+  period = each(Period { from: 0, to: run.end }, Period { from, to: Int(from) + length })
+  reply = report_savings(run.history, run.signal, period, own)
+  expect reply.words().list() is ["OK", "kept", _, "safe", safe, "estimate", estimate]
+    and estimate == safe
+}
+
+// The points that redraw a period, in a list for each line. It's the samples that say where the
+// lines break, and not the history.
+fn kept_lines(run: Plant, period: Period) -> List<List<Point>> {
+  var lines = List<List<Point>>()
+  run.history.visit_points(run.signal, period, (point, _) => {
+    is_joined = lines.last()?.last() is some(previous)
+      and every time in previous.time..point.time { run.has_line(time, time + 1) }
+    if is_joined { lines[lines.size - 1].push(point) } else { lines.push([point]) }
+    :go_on
+  })
+
+  lines
+}
+
+fn passes_within(line: [Point], sample: Point, tolerance: Int) -> Bool {
+  at = line.find_where(point => point.time >= sample.time) else return false
+  if at == 0 { return line[0] == sample }
+  not slow.strays(line[at - 1], line[at], sample, tolerance)
+}
+
+test "SAVINGS thins each line by itself, and `safe` leaves every good sample within tolerance" (
+  seed: u32,
+  own: SmallTolerance,
+  extra: SmallTolerance,
+  from: u8,
+  length: u8,
+) {
+  asked = own + extra
+  run = plant.run(seed, :analog(own))
+  period = each(Period { from: 0, to: run.end }, Period { from, to: Int(from) + length })
+  lines = kept_lines(run, period)
+  safe_lines = lines.map(line => slow.compress(extra, line))
+  for received in run.received {
+    sample = received.point() else continue
+    if period.from <= sample.time <= period.to {
+      expect safe_lines.any(line => passes_within(line, sample, asked))
+    }
+  }
+
+  kept = lines.sum(line => line.size)
+  safe = safe_lines.sum(line => line.size)
+  estimate = lines.sum(line => slow.compress((asked * asked - own * own).isqrt(), line).size)
+  expect report_savings(run.history, run.signal, period, asked)
+    == "OK kept {kept} safe {safe} estimate {estimate}"
 }
 
 test "SAVINGS is rejected for a switch, or a tighter tolerance" {

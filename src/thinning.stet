@@ -19,3 +19,17 @@ pub fn Thinning.add(edit self, point: Point, starts_line: Bool) {
     @count += 1
   }
 }
+
+// What to thin by, to guess how many points `asked` would have kept from the start. The signal's
+// `own` tolerance has been spent already, and the two are taken to add as independent errors do.
+pub fn estimate_tolerance(own: Tolerance, asked: Tolerance) -> Tolerance {
+  require own <= asked
+
+  // It's √(asked² − own²), rounded down.
+  claim result * result <= asked * asked - own * own < (result + 1) * (result + 1)
+
+  // Leaving the tolerance as it is gives no room to drop a bend.
+  claim if asked == own { result == 0 }
+
+  asked
+}
