@@ -13,6 +13,9 @@
 4. Late samples close the gap that they belong in, whatever order they come in, and sending one twice changes nothing.
 5. A sample that was acknowledged as added is never lost, even if the power fails.
 6. While samples come in order, a point inside a line is kept only if a straight line past it would stray too far.
+7. Thinning to SAVINGS's `safe` count would leave every good sample within the tolerance asked for.
+8. At a signal's own tolerance, `estimate` equals `safe`, over any period.
+9. Neither of those counts draws a line across a gap or bad quality.
 
 ## Other rules
 - A line's first and last samples are always kept. A switch holds its value only as far as its last good sample, so a controller should repeat it within the signal's silence.

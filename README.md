@@ -51,7 +51,9 @@ Once the batch is on disk, the reply is `ACK id` and a letter for each line: `a`
 | `CURVE name from to step` | A listing of `time value` every `step` seconds. Where there's no line, the value is `gap`, `uncertain` or `bad`. |
 | `GAPS name from to` | A listing of `from to reason`, where the reason is `missing first last`, `restart`, `silence`, `uncertain` or `bad`. |
 | `AVERAGE name from to` | `OK value seconds`: the curve's time-weighted average, and how much of the period had a line. It's `OK none 0` if none did. |
-| `SAVINGS name from to tolerance` | `OK kept n safe n estimate n`: the points kept now, those left if they were thinned with every sample still within that tolerance, and about how many it would have kept from the start. |
+| `SAVINGS name from to tolerance` | `OK kept n safe n estimate n`: the points kept now, those left if they were thinned with every sample still within that tolerance, and a guess at how many it would have kept from the start. |
+
+The dropped samples are gone, so SAVINGS compresses the kept points again, and never draws a line across a gap or bad quality. If "asked" is the tolerance in the request and "own" is the signal's, `safe` thins them by asked − own, and `estimate` by √(asked² − own²), rounded down to a millionth. So at the signal's own tolerance the two are equal. **Only `safe` is a promise.** `estimate` can miss either way, and on a steady noisy signal by a factor of two or more.
 
 A listing is `OK n` and then n lines. After about 10,000 it stops, with the header `OK n more next`, and you ask again with `next` as `from`.
 
@@ -63,13 +65,15 @@ A rejection is `ERR` and a word that src/rejection.stet explains. `ERR command` 
 - For any unbroken series of good samples, the points that the compressor keeps are real samples, and redraw every other one within the tolerance, rounding included. They have every change of a switch, with its exact time (src/series.stet).
 - Two stretches of samples are joined exactly when their numbers follow on in the same boot, their quality is the same, and they're no further apart than the signal allows. Joining drops a kept point only where a switch turns out not to have changed (src/stretch.stet).
 - A batch is acknowledged only after the store has reported its change saved (src/intake.stet). The store itself is trusted.
+- The tolerance that's worked out for SAVINGS's `estimate` is exactly √(asked² − own²), rounded down to a millionth, and is 0 at the signal's own (src/thinning.stet). The counting is only tested.
 - No datagram or request can make a parser panic.
 
 **Only tested:**
 - Storing those points and finding them again, and so the rules from end to end. Generated samples are lost, repeated and delayed, and the curve is compared with each of them. test/plant.py does the same to the built server.
 - That a point is kept only when a line past it would stray, by comparison with a compressor that remembers every sample.
 - That acknowledged samples survive crashes, power failures and full disks.
-- What the parsers read, and the listings, averages and savings.
+- SAVINGS's counts, against that same compressor, on generated signals and periods: thinning to `safe` leaves every good sample within the tolerance asked for, `estimate` equals `safe` at the signal's own, and neither crosses a gap or bad quality.
+- What the parsers read, and the listings and averages.
 
 **Checked at run time:** a signal is never redefined or removed.
 

@@ -156,7 +156,7 @@ fn report_average(history: History, signal: Signal, period: Period) -> Text {
 
 // The dropped samples are gone, so this compresses the kept points again, in two ways. `safe` uses
 // only the extra tolerance, which would keep every original sample within `looser`. `estimate` uses
-// all of it, as if the kept points were the only samples.
+// more, since a sample's two errors seldom add up in full, and promises nothing.
 fn report_savings(history: History, signal: Signal, period: Period, looser: Tolerance) -> Text {
   :analog(tolerance) = signal.definition.kind else fail Rejection.switch
   if looser < tolerance { fail Rejection.tighter }

@@ -176,9 +176,9 @@ test "AVERAGE is within the tolerance of the average of the samples themselves" 
 
 test "SAVINGS counts the points that a looser tolerance would leave, and never bridges a gap" {
   // The peak is 7 above the line that would replace it, and the signal's own tolerance is 0.5.
-  expect ask(example(), "SAVINGS steam 0 200 {each("0.5", "6.9")}")
+  expect ask(example(), "SAVINGS steam 0 200 {each("0.5", "6.9", "7")}")
     == ["OK kept 6 safe 6 estimate 6"]
-  expect ask(example(), "SAVINGS steam 0 200 {each("7", "7.4")}") == ["OK kept 6 safe 6 estimate 5"]
+  expect ask(example(), "SAVINGS steam 0 200 7.4") == ["OK kept 6 safe 6 estimate 5"]
   expect ask(example(), "SAVINGS steam 0 200 {each("7.5", "999")}")
     == ["OK kept 6 safe 5 estimate 5"]
   expect ask(example(), "SAVINGS steam 60 70 9") == ["OK kept 0 safe 0 estimate 0"]
@@ -209,6 +209,30 @@ test "SAVINGS estimates no saving for leaving the tolerance as it is" {
   expect savings(state, "5") == "OK kept 5 safe 5 estimate 2"
   expect savings(state, "6") == "OK kept 5 safe 2 estimate 2"
   expect savings(state, "2.9") fails Rejection.tighter
+}
+
+test "the estimate thins by the root of the difference of squares, rounded down to a millionth" {
+  expect savings(flow_with("3", "0 4 0"), "5") == "OK kept 3 safe 3 estimate 2"
+  expect savings(flow_with("3", "0 4 0"), "4.999999") == "OK kept 3 safe 3 estimate 3"
+
+  // The root of 3 is 1.7320508.
+  expect savings(flow_with("1", "0 1.732051 0"), "2") == "OK kept 3 safe 3 estimate 3"
+  expect savings(flow_with("1", "0 1.73205 0"), "2") == "OK kept 3 safe 3 estimate 2"
+}
+
+test "the estimate's root is exact for the largest tolerance" {
+  state = flow_with("600000000000", "0 800000000000 0")
+  expect savings(state, "1000000000000") == "OK kept 3 safe 3 estimate 2"
+  expect savings(state, "999999999999.999999") == "OK kept 3 safe 3 estimate 3"
+  expect savings(flow_with("0", "0 1000000000000 0"), "1000000000000")
+    == "OK kept 3 safe 2 estimate 2"
+}
+
+test "neither of SAVINGS's counts draws a line across a lost sample" {
+  state = flow_with("3", "0 4 0 _ 0 4 0")
+  expect savings(state, "3") == "OK kept 6 safe 6 estimate 6"
+  expect savings(state, "5") == "OK kept 6 safe 6 estimate 4"
+  expect savings(state, "1000") == "OK kept 6 safe 4 estimate 4"
 }
 
 type SmallTolerance = Int where 0 <= it <= 12

@@ -31,5 +31,15 @@ pub fn estimate_tolerance(own: Tolerance, asked: Tolerance) -> Tolerance {
   // Leaving the tolerance as it is gives no room to drop a bend.
   claim if asked == own { result == 0 }
 
-  asked
+  // The square needs an i128, which has no isqrt, and a float's root isn't exact to a millionth.
+  square = i128(asked) * asked - i128(own) * own
+  var low: Tolerance = 0, high = asked + 1
+  while high - low > 1 {
+    invariant low * low <= square < high * high
+
+    middle = (low + high) / 2
+    if i128(middle) * middle <= square { low = middle } else { high = middle }
+  }
+
+  low
 }
