@@ -1,23 +1,20 @@
 # Notes
 
-## Open questions
-- **Who may connect?** The spec has no users, so there's no sign-in. Whoever can reach the ports can send samples, define signals and read curves.
-- **What is a gap?** We take it to be a missing number, a controller's restart, or a silence longer than the signal's own limit.
-- **Which of two samples that contradict each other is right?** The first to arrive stays, and the other is refused. So a controller whose clock is set back has its samples refused until it passes the time that's already recorded, and two changes of a switch need two different times.
-- **May a tolerance change?** Not today. A tighter one couldn't be met for the samples that are already dropped.
-
 ## Rules that must always hold
 1. Every good sample that the server added lies within its signal's tolerance of the redrawn curve.
-2. No line is drawn across a gap or a stretch of bad quality, and no average counts that time.
-3. Every change of a switch is kept, with its exact time.
+2. No line is drawn across a gap or a stretch of bad quality, and no average counts that time. A gap is a missing number, a controller's restart, or a silence longer than the signal's own limit.
+3. Every change of a switch is kept, with its exact time, unless rule 10 refuses it.
 4. Late samples close the gap that they belong in, whatever order they come in, and sending one twice changes nothing.
 5. A sample that was acknowledged as added is never lost, even if the power fails.
 6. While samples come in order, a point inside a line is kept only if a straight line past it would stray too far.
 7. Thinning to SAVINGS's `safe` count would leave every good sample within the tolerance asked for.
 8. At a signal's own tolerance, `estimate` equals `safe`, over any period.
 9. Neither of those counts draws a line across a gap or bad quality.
+10. Of two samples that contradict each other, the first to arrive stays, and the other is refused.
+11. A signal's definition never changes.
 
 ## Other rules
+- There's no sign-in. Whoever can reach the ports can send samples, define signals and read curves.
 - A line's first and last samples are always kept. A switch holds its value only as far as its last good sample, so a controller should repeat it within the signal's silence.
 - When a gap in an analog signal closes, the point where the line had resumed stays even if it's no bend, unless it was a lone sample. The samples after it are gone, and were measured against it. So late samples compress best when their batches come oldest first.
 - A switch may have any values, such as 0, 1 and 2. With 0 and 1, its average is the share of the time that it was on.

@@ -41,11 +41,16 @@ Each datagram is a batch, which may mix signals, in any order:
 
 Once the batch is on disk, the reply is `ACK id` and a letter for each line: `a` added, `r` a repeat, `c` in conflict with what's recorded for that time, `u` an undefined signal, or `m` malformed. After `RETRY id` or no reply, send the batch again, which is always safe.
 
+**The first of two contradictory samples stays, and the other is lost.** It's answered with `c`, and sending it again doesn't help. That can cost real readings:
+
+- **If a controller's clock is set back,** every sample whose time is already covered is lost, a switch's changes included, until the clock passes what's recorded. So an hour back loses up to an hour of readings. Any that fall in an old gap, or before the first sample, are added at the time they carry, among the older history.
+- **If a switch changes twice at one time,** the change that arrives second is lost. Its number then counts as missing, so the curve has a gap up to the neighboring sample, and averages leave that time out. Give the two changes times that are at least a microsecond apart.
+
 ### Engineers
 
 | Request | Reply |
 |-|-|
-| `DEFINE name analog tolerance silence`, `DEFINE name switch silence` | `OK`. Samples that are more than `silence` seconds apart have a gap between them. |
+| `DEFINE name analog tolerance silence`, `DEFINE name switch silence` | `OK`. Samples that are more than `silence` seconds apart have a gap between them. A definition can be repeated, but not changed. |
 | `SIGNALS [from]` | A listing of the definitions, by name. |
 | `POINTS name from to` | A listing of the kept points, as `time value start` or, if a line leads to it, `time value joined`. Where a line crosses `from` or `to`, the point beyond is included. |
 | `CURVE name from to step` | A listing of `time value` every `step` seconds. Where there's no line, the value is `gap`, `uncertain` or `bad`. |

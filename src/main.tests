@@ -163,3 +163,26 @@ test "batches that arrive at once, in any order, leave a switch with just its ch
     expect ask("CURVE pump 50 60 5") == "OK 3\n50 0\n55 gap\n60 uncertain"
   })
 }
+
+test "a clock that's set back loses its samples, except at times that nothing covers" {
+  with_server(() => {
+    expect ask("DEFINE steam analog 0.5 60") == "OK"
+    expect send(["steam 1 20 5 good", "steam 2 30 5 good", "steam 3 40 5 good"]) == "ACK 1 aaa"
+    set_back = ["steam 4 15 9 good", "steam 5 25 9 good", "steam 6 35 5 good", "steam 7 45 5 good"]
+    expect send(set_back) == "ACK 1 acca"
+    expect send(set_back) == "ACK 1 rccr"
+    expect ask("POINTS steam 0 99") == "OK 4\n15 9 start\n20 5 start\n40 5 joined\n45 5 start"
+    expect ask("GAPS steam 0 99") == "OK 2\n15 20 restart\n40 45 missing 4 6"
+  })
+}
+
+test "of a switch's two changes at one time, the second is refused and leaves a gap" {
+  with_server(() => {
+    expect ask("DEFINE pump switch 60") == "OK"
+    lines = ["pump 1 10 0 good", "pump 2 20 1 good", "pump 3 20 0 good", "pump 4 30 0 good"]
+    expect send(lines) == "ACK 1 aaca"
+    expect send(lines) == "ACK 1 rrcr"
+    expect ask("CURVE pump 15 30 5") == "OK 4\n15 0\n20 1\n25 gap\n30 0"
+    expect ask("GAPS pump 0 99") == "OK 1\n20 30 missing 3 3"
+  })
+}
