@@ -35,6 +35,7 @@ pub fn estimate_tolerance(own: Tolerance, asked: Tolerance) -> Tolerance {
   square = i128(asked) * asked - i128(own) * own
   var low: Tolerance = 0, high = asked + 1
   while high - low > 1 {
+    // The root is at least `low`, and less than `high`.
     invariant low * low <= square < high * high
 
     middle = (low + high) / 2
