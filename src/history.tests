@@ -1,6 +1,9 @@
+import random
+import ./model { Model }
 import ./plant { signal_of }
 import ./samples { Number }
 import ./signals { Kind }
+import ./slow
 
 fn sample(number: Number, reading: Reading) -> Sample {
   Sample { boot: 1, number, time: number * 2, reading }
@@ -88,4 +91,81 @@ test "a switch keeps the same points in any order of arrival" (seed: u32) {
   })
 
   expect kept == expected
+}
+
+type SmallTolerance = Int where 0 <= it <= 12
+
+fn kept_points(history: History, signal: Signal) -> List<Point> {
+  var kept = List<Point>()
+  history.visit_points(signal, Period { from: 0, to: units.max_time }, (point, _) => {
+    kept.push(point)
+    :go_on
+  })
+
+  kept
+}
+
+test "while samples come in order, a point is kept only if a line past it would stray" (
+  seed: u32,
+  tolerance: SmallTolerance,
+) {
+  kind = Kind.analog(tolerance)
+  var rng = random.new(seed), lines = List<List<Point>>()
+  var history = plant.surroundings(edit rng, kind)
+  sent = plant.generate(edit rng, kind)
+  for i, next in sent {
+    expect history.add(signal_of(kind), next) == :added
+
+    // A repeat moves the bookmark, and mustn't disturb the door.
+    expect history.add(signal_of(kind), sent[rng.below(i + 1)]) == :repeated
+
+    point = next.point() else continue
+    goes_on = i > 0 and sent[i - 1].reading is :good(_) and plant.are_neighbors(sent[i - 1], next)
+    if goes_on { lines[lines.size - 1].push(point) } else { lines.push([point]) }
+  }
+
+  expect kept_points(history, signal_of(kind))
+    == lines.flat_map(line => slow.compress(tolerance, line))
+}
+
+// The numbers of the samples that a flat analog signal keeps, if they arrive in this order.
+fn kept_of_flat_line(arrivals: [Number]) -> List<Int> {
+  signal = signal_of(:analog(1))
+  var history = History()
+  for number in arrivals {
+    expect history.add(signal, sample(number, :good(0))) == :added
+  }
+
+  kept_points(history, signal).map(point => point.time / 2)
+}
+
+test "a repair keeps the point where the line had resumed, unless it was a lone sample" {
+  expect kept_of_flat_line([1, 2, 4, 5, 3, 6]) == [1, 4, 6]
+  expect kept_of_flat_line([1, 2, 4, 3, 5, 6]) == [1, 6]
+  expect kept_of_flat_line([1, 6, 7, 2, 3, 4, 5]) == [1, 6, 7]
+  expect kept_of_flat_line([1, 6, 7, 4, 5, 2, 3]) == [1, 4, 6, 7]
+}
+
+fn expect_as_modeled(take history: History, kind: Kind, arrivals: [Sample]) {
+  signal = signal_of(kind)
+  var expected = Model(kind)
+  for arrival in arrivals {
+    expect history.add(signal, arrival) == expected.add(arrival)
+    expect kept_points(history, signal) == expected.lines().flat_map(line => line)
+  }
+
+  for time in 0..(arrivals.map(arrival => arrival.time).max() else 0) + 2 {
+    expect history.reading_at(signal, time) == expected.reading_at(time)
+  }
+}
+
+test "lost, repeated and late samples leave the model's points and curve" (
+  seed: u32,
+  tolerance: SmallTolerance,
+) {
+  kind = each(Kind.analog(tolerance), Kind.switch)
+  var rng = random.new(seed)
+  sent = plant.generate(edit rng, kind)
+  arrivals = plant.transmit(edit rng, sent)
+  expect_as_modeled(plant.surroundings(edit rng, kind), kind, arrivals)
 }

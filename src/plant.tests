@@ -20,7 +20,7 @@ pub data Plant {
 }
 
 // Samples that are mostly good and regular, with some faults, restarts and silences.
-fn generate(edit rng: random.Rng, kind: Kind, scale: Int) -> List<Sample> {
+pub fn generate(edit rng: random.Rng, kind: Kind, scale: Int = 1) -> List<Sample> {
   var made = List<Sample>(), boot = 0, number = 0, time = 0, value = 0, fault: Reading? = none
   for _ in 0..rng.below(60) {
     number += 1
@@ -49,7 +49,7 @@ fn generate(edit rng: random.Rng, kind: Kind, scale: Int) -> List<Sample> {
 }
 
 // Loses, repeats and delays some of the samples.
-fn transmit(edit rng: random.Rng, sent: [Sample]) -> List<Sample> {
+pub fn transmit(edit rng: random.Rng, sent: [Sample]) -> List<Sample> {
   var prompt = List<Sample>(), late = List<Sample>()
   odds = 3 + rng.below(20)
   for sample in sent {
@@ -68,17 +68,22 @@ fn transmit(edit rng: random.Rng, sent: [Sample]) -> List<Sample> {
   prompt + late
 }
 
-// Each value is a small multiple of `scale`.
-pub fn run(seed: u32, kind: Kind, scale: Int = 1) -> Plant {
-  var rng = random.new(seed), history = History()
-
-  // The signals on either side mustn't show through.
+// A history of just the signals on either side, which mustn't show through.
+pub fn surroundings(edit rng: random.Rng, kind: Kind, scale: Int = 1) -> History {
+  var history = History()
   for id in [0, 2] {
     for sample in generate(edit rng, kind, scale).first_items(5) {
       _ = history.add(signal_of(kind, id), sample)
     }
   }
 
+  history
+}
+
+// Each value is a small multiple of `scale`.
+pub fn run(seed: u32, kind: Kind, scale: Int = 1) -> Plant {
+  var rng = random.new(seed)
+  var history = surroundings(edit rng, kind, scale)
   signal = signal_of(kind)
   var received = List<Sample>()
   sent = generate(edit rng, kind, scale)

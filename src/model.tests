@@ -1,0 +1,104 @@
+// A slow, plain history of one signal, for tests to compare the real one with. It's written from
+// NOTES.md, and remembers every sample, so it has no doors, tables or bookmarks.
+import ./plant { are_neighbors }
+import ./samples { Outcome, Reading, Sample }
+import ./segment { Point }
+import ./signals { Kind }
+import ./slow
+import ./units { Time }
+
+pub type Model {
+  kind: Kind,
+  added: List<Sample> = [],  // in order of time
+  dropped: Set<Time> = Set(),
+}
+
+pub fn Model.new(kind: Kind) -> Model { Model { kind } }
+
+fn are_joined(earlier: Sample, later: Sample) -> Bool {
+  are_neighbors(earlier, later)
+    and ((earlier.reading, later.reading) is (:good(_), :good(_))
+      or earlier.reading == later.reading)
+}
+
+fn points_of(stretch: [Sample]) -> List<Point> {
+  stretch.filter_map(sample => {
+    :good(value) = sample.reading else return none
+    Point { time: sample.time, value }
+  })
+}
+
+// The samples, split at each gap and each change of quality.
+pub fn Model.stretches(self) -> List<List<Sample>> {
+  var stretches = List<List<Sample>>()
+  for i, sample in @added {
+    if i == 0 or not are_joined(@added[i - 1], sample) { stretches.push([]) }
+    stretches[stretches.size - 1].push(sample)
+  }
+
+  stretches
+}
+
+fn Model.stretch_at(self, time: Time) -> List<Sample>? {
+  @stretches().first_where(stretch => stretch[0].time <= time <= stretch[stretch.size - 1].time)
+}
+
+fn Model.kept(self, points: [Point]) -> List<Point> {
+  points.filter(point => not @dropped.has(point.time))
+}
+
+// The kept points of each good stretch.
+pub fn Model.lines(self) -> List<List<Point>> {
+  @stretches().map(stretch => @kept(points_of(stretch))).filter(line => not line.is_empty())
+}
+
+pub fn Model.reading_at(self, time: Time) -> Reading? {
+  stretch = try @stretch_at(time)
+  line = @kept(points_of(stretch))
+  from = line.last_where(point => point.time <= time) else return stretch[0].reading
+  if @kind is :switch or from.time == time { return :good(from.value) }
+
+  to = line.first_where(point => point.time > time) else panic("a line's last sample is kept")
+  weighted = from.value * (to.time - time) + to.value * (time - from.time)
+  :good(weighted.floor_div(to.time - from.time))
+}
+
+pub fn Model.add(edit self, sample: Sample) -> Outcome {
+  if @stretch_at(sample.time) is some(stretch) {
+    was_seen = stretch.any(seen => seen.boot == sample.boot and seen.number == sample.number)
+    return if was_seen and @agrees_with(sample) { :repeated } else { :conflicting }
+  }
+
+  at = @added.count(earlier => earlier.time < sample.time)
+  @added.insert(at, sample)
+
+  // An analog signal keeps the point where its line had resumed, even if it's no bend.
+  if at > 0 { @reconsider(@added[at - 1].time) }
+  @reconsider(sample.time)
+  if @kind is :switch and @added.get(at + 1) is some(resumed) { @reconsider(resumed.time) }
+  :added
+}
+
+fn Model.agrees_with(self, sample: Sample) -> Bool {
+  match (@kind, @reading_at(sample.time), sample.reading) {
+    (:analog(tolerance), some(:good(drawn)), :good(value)) =>
+      value - tolerance <= drawn <= value + tolerance
+    (_, drawn, reading) => drawn == reading
+  }
+}
+
+// Drops the point at `time` if it's inside a line, and the line can do without it.
+fn Model.reconsider(edit self, time: Time) {
+  line = points_of(@stretch_at(time) else panic("a sample has that time"))
+  at = line.find_where(point => point.time == time) else return
+  from = @kept(line[..at]).last() else return
+  to = line.get(at + 1) else return
+  is_needed = match @kind {
+    :analog(tolerance) => line[..=at].any(passed => {
+      passed.time > from.time and slow.strays(from, to, passed, tolerance)
+    })
+    :switch => line[at].value != line[at - 1].value
+  }
+
+  if not is_needed { @dropped.add(time) }
+}
