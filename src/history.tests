@@ -146,11 +146,19 @@ test "a repair keeps the point where the line had resumed, unless it was a lone 
   expect kept_of_flat_line([1, 6, 7, 4, 5, 2, 3]) == [1, 4, 6, 7]
 }
 
+// This includes each door, which no query shows.
+fn rows_of(history: History) -> (List<(Key, Stretch)>, List<(Key, Value)>) {
+  (history.stretches.all().to_list(), history.points.all().to_list())
+}
+
 fn expect_as_modeled(take history: History, kind: Kind, arrivals: [Sample]) {
   signal = signal_of(kind)
   var expected = Model(kind)
   for arrival in arrivals {
-    expect history.add(signal, arrival) == expected.add(arrival)
+    before = rows_of(history)
+    outcome = history.add(signal, arrival)
+    expect outcome == expected.add(arrival)
+    expect outcome == :added or rows_of(history) == before
     expect kept_points(history, signal) == expected.lines().flat_map(line => line)
   }
 
@@ -168,4 +176,28 @@ test "lost, repeated and late samples leave the model's points and curve" (
   sent = plant.generate(edit rng, kind)
   arrivals = plant.transmit(edit rng, sent)
   expect_as_modeled(plant.surroundings(edit rng, kind), kind, arrivals)
+}
+
+test "of samples that contradict each other, the first to arrive stays" (
+  seed: u32,
+  tolerance: SmallTolerance,
+) {
+  kind = each(Kind.analog(tolerance), Kind.switch)
+  var rng = random.new(seed)
+  sent = plant.generate(edit rng, kind)
+  transmitted = plant.transmit(edit rng, sent)
+  arrivals = plant.contradict(edit rng, transmitted)
+  expect_as_modeled(plant.surroundings(edit rng, kind), kind, arrivals)
+}
+
+// With so few choices, most samples tie with another in their number or their time.
+type Few = Int where 0 <= it <= 4
+
+test "a jumble of numbers, times and readings is treated as the model says" (
+  jumble: List<(Few, Few, Few)>,
+) {
+  readings: List<Reading> = [:good(0), :good(1), :good(3), :uncertain, :bad]
+  arrivals =
+    jumble.map(((number, time, at)) => Sample { boot: 1, number, time, reading: readings[at] })
+  expect_as_modeled(History(), each(Kind.analog(1), Kind.switch), arrivals)
 }

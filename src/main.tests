@@ -186,3 +186,17 @@ test "of a switch's two changes at one time, the second is refused and leaves a 
     expect ask("GAPS pump 0 99") == "OK 1\n20 30 missing 3 3"
   })
 }
+
+test "when controllers contradict each other at once, the one that's told `a` is the one kept" {
+  with_server(() => {
+    expect ask("DEFINE valve switch 60", "before") == "OK"
+    replies =
+      simulate(only: [], () => tasks.map_index(3, i => send(["valve 1 10 {i} good"], "plc-{i}")))
+    expect replies.sorted() == ["ACK 1 a", "ACK 1 c", "ACK 1 c"]
+
+    winner = replies.find("ACK 1 a") else panic("one was added")
+    power_loss()
+    start([])
+    expect ask("POINTS valve 0 99") == "OK 1\n10 {winner} start"
+  })
+}

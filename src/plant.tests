@@ -68,6 +68,25 @@ pub fn transmit(edit rng: random.Rng, sent: [Sample]) -> List<Sample> {
   prompt + late
 }
 
+// Slips in altered copies of some samples, which may arrive before the originals or after them.
+pub fn contradict(edit rng: random.Rng, take arrivals: List<Sample>) -> List<Sample> {
+  for _ in 0..rng.below(arrivals.size / 2 + 1) {
+    var stranger = arrivals[rng.below(arrivals.size)]
+    nudge = rng.below(13) - 6
+    match rng.below(8) {
+      0 => stranger.boot += 1
+      1 => stranger.number = max(stranger.number + nudge, 0)
+      2 | 3 => stranger.time = max(stranger.time + nudge, 0)
+      4 => stranger.reading = if nudge < 0 { :bad } else { :uncertain }
+      else => stranger.reading = :good((stranger.point()?.value else 0) + nudge)
+    }
+
+    arrivals.insert(rng.below(arrivals.size + 1), stranger)
+  }
+
+  arrivals
+}
+
 // A history of just the signals on either side, which mustn't show through.
 pub fn surroundings(edit rng: random.Rng, kind: Kind, scale: Int = 1) -> History {
   var history = History()
