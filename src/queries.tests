@@ -1,4 +1,6 @@
+import random
 import ./batches
+import ./model { Model }
 import ./plant { Plant }
 import ./signals { Definition, Kind }
 import ./slow
@@ -299,4 +301,146 @@ test "SAVINGS thins each line by itself, and `safe` leaves every good sample wit
 test "SAVINGS is rejected for a switch, or a tighter tolerance" {
   expect ask(example(), "SAVINGS pump 0 200 1") fails Rejection.switch
   expect ask(example(), "SAVINGS steam 0 200 0.4") fails Rejection.tighter
+}
+
+// ## Listings, against the model
+
+type PageSize = Int where 1 <= it <= 8
+type Step = Int where 1 <= it <= 9
+
+data Twins { history: History, signal: Signal, model: Model, periods: List<Period> }
+
+// A history and a model that were given the same samples, and some periods to ask them about. Each
+// period's edges are on a sample or just beside one.
+fn twins(seed: u32, kind: Kind) -> Twins {
+  var rng = random.new(seed), expected = Model(kind), edges: List<Int> = [0]
+  var history = plant.surroundings(edit rng, kind)
+  signal = plant.signal_of(kind)
+  sent = plant.generate(edit rng, kind)
+  transmitted = plant.transmit(edit rng, sent)
+  for sample in plant.contradict(edit rng, transmitted) {
+    expect history.add(signal, sample) == expected.add(sample)
+    edges.extend([max(sample.time - 1, 0), sample.time, sample.time + 1])
+  }
+
+  var periods: List<Period> = [Period { from: 0, to: edges.max() else 0 }]
+  for _ in 0..12 {
+    (a, b) = (edges[rng.below(edges.size)], edges[rng.below(edges.size)])
+    periods.push(Period { from: min(a, b), to: max(a, b) })
+    periods.push(Period { from: a, to: a + rng.below(3) })
+  }
+
+  Twins { history, signal, model: expected, periods }
+}
+
+// Follows a listing from page to page, as README.md tells a client to.
+fn all_pages(period: Period, size: PageSize, list: fn(Period, Page) -> Text) -> List<Text> {
+  var rows = List<Text>(), from = period.from
+  loop {
+    reply = list(Period { ..period, from }, Page { size }).lines().map(line => copy line)
+    page = reply[1..]
+    expect page.size <= size + 1
+    rows.extend(page)
+    if reply[0] == "OK {page.size}" { return rows }
+
+    word = reply[0].strip_prefix("OK {page.size} more ") else panic("the header counts the rows")
+    next = units.parse(word) else panic("it's a time")
+    expect page.size >= size and from < next <= period.to
+    from = next
+  }
+}
+
+fn expected_points(expected: Model, period: Period) -> List<Text> {
+  var rows = List<Text>()
+  for line in expected.lines() {
+    for i, point in line {
+      is_listed = if point.time < period.from {
+        line.get(i + 1) is some(next) and next.time > period.from
+      } else {
+        point.time <= period.to or (i > 0 and line[i - 1].time < period.to)
+      }
+
+      mark = if i == 0 { "start" } else { "joined" }
+      if is_listed {
+        rows.push("{format(point.time)} {format(point.value)} {mark}")
+      }
+    }
+  }
+
+  rows
+}
+
+test "POINTS lists each point once, over any period and in pages of any size" (
+  seed: u32,
+  size: PageSize,
+) {
+  both = twins(seed, each(Kind.analog(4), Kind.switch))
+  for period in both.periods {
+    rows =
+      all_pages(period, size, (rest, page) => list_points(both.history, both.signal, rest, page))
+    expect rows == expected_points(both.model, period)
+  }
+}
+
+fn expected_reason(earlier: Sample, later: Sample) -> Text? {
+  if plant.are_neighbors(earlier, later) { return none }
+  skipped = later.number - earlier.number - 1
+  if earlier.boot != later.boot or skipped < 0 { return "restart" }
+  if skipped == 0 { "silence" } else { "missing {earlier.number + 1} {earlier.number + skipped}" }
+}
+
+// A gap doesn't include the samples at its ends, and a spell of bad quality does.
+fn expected_gaps(expected: Model, period: Period) -> List<Text> {
+  var rows = List<Text>(), previous: Sample? = none
+  for stretch in expected.stretches() {
+    (first, last) = (stretch[0], stretch[stretch.size - 1])
+    if previous is some(earlier)
+        and earlier.time < period.to
+        and period.from < first.time
+        and expected_reason(earlier, first) is some(reason) {
+      rows.push("{format(earlier.time)} {format(first.time)} {reason}")
+    }
+
+    if first.reading is not :good(_) and first.time <= period.to and period.from <= last.time {
+      quality = if first.reading is :bad { "bad" } else { "uncertain" }
+      rows.push("{format(first.time)} {format(last.time)} {quality}")
+    }
+
+    previous = last
+  }
+
+  rows
+}
+
+test "GAPS lists each break once, over any period and in pages of any size" (
+  seed: u32,
+  size: PageSize,
+) {
+  both = twins(seed, each(Kind.analog(4), Kind.switch))
+  for period in both.periods {
+    rows = all_pages(period, size, (rest, page) => list_gaps(both.history, both.signal, rest, page))
+    expect rows == expected_gaps(both.model, period)
+  }
+}
+
+test "CURVE lists each step once, over any period and in pages of any size" (
+  seed: u32,
+  size: PageSize,
+  step: Step,
+) {
+  both = twins(seed, each(Kind.analog(4), Kind.switch))
+  curve = List.filled_by(both.periods[0].to + 3, time => match both.model.reading_at(time) {
+    some(:good(value)) => "{format(time)} {format(value)}"
+    some(:uncertain) => "{format(time)} uncertain"
+    some(:bad) => "{format(time)} bad"
+    none => "{format(time)} gap"
+  })
+
+  for period in both.periods {
+    rows = all_pages(period, size, (rest, page) => {
+      list_curve(both.history, both.signal, rest, step, page)
+    })
+
+    expect rows == curve[period.from..=period.to].chunks(step).map(chunk => copy chunk[0])
+  }
 }
