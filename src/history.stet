@@ -1,15 +1,18 @@
 // All that's stored of the signals' samples. It keeps growing, so it's on disk.
+part layout
+
 import server/store
 import ./samples { Outcome, Reading, Sample }
 import ./segment { Point }
 import ./signals { Signal }
 import ./stretch { Stretch }
+import ./timeline { is_vacant }
 import ./units { Period, Time, Value }
 
 type Key = (Size, Time)  // a signal's id, and a time
 
 pub type History {
-  // By the time of their first sample. A signal's stretches never overlap.
+  // By the time of their first sample.
   stretches: store.Table<Key, Stretch, store.OnDisk> = store.Table(),
   // The points that each good stretch keeps, apart from its last.
   points: store.Table<Key, Value, store.OnDisk> = store.Table(),
@@ -24,6 +27,8 @@ pub fn History.new() -> History { History {} }
 // ## Writing
 
 pub fn History.add(edit self, signal: Signal, sample: Sample) -> Outcome {
+  claim if (old self).is_orderly() { @is_orderly() }
+
   earlier = @stretch_through(signal, sample.time)
   if earlier is some(around) and sample.time <= around.last.time {
     @bookmark(signal, around)
@@ -84,9 +89,9 @@ fn History.reading_in(self, signal: Signal, stretch: Stretch, time: Time) -> Rea
   require stretch.first.time <= time <= stretch.last.time
 
   end = stretch.last.point() else return stretch.last.reading
-  var rows = @points.all().after((signal.id, time)).before((signal.id, end.time)).limit(1)
-  to = rows.next().map(row => Point { time: row.key().1, value: row.value() }) else end
-  :good(signal.definition.kind.redraw(@point_through(signal, stretch, time) else end, to, time))
+  from = @point_through(signal, stretch, time) else end
+  to = @point_after(signal, stretch, time) else end
+  :good(signal.definition.kind.redraw(from, to, time))
 }
 
 pub type Visit = go_on | stop
@@ -131,31 +136,48 @@ pub fn History.visit_stretches(self, signal: Signal, period: Period, visit: fn(S
 
 // The stretch's latest row in `points` that isn't after `time`.
 fn History.point_through(self, signal: Signal, stretch: Stretch, time: Time) -> Point? {
-  var rows = @points.all()
-    .from((signal.id, stretch.first.time))
-    .through((signal.id, time))
-    .reversed()
-    .limit(1)
-  rows.next().map(row => Point { time: row.key().1, value: row.value() })
+  (at, value) = try timeline.last(@points, signal.id, stretch.first.time, time)
+  Point { time: at, value }
+}
+
+// The stretch's earliest row in `points` that's after `time`.
+fn History.point_after(self, signal: Signal, stretch: Stretch, time: Time) -> Point? {
+  (at, value) = try timeline.first(@points, signal.id, time, stretch.last.time)
+  Point { time: at, value }
 }
 
 // The latest stretch that doesn't start after `time`.
 fn History.stretch_through(self, signal: Signal, time: Time) -> Stretch? {
-  var rows = @stretches.all().under(signal.id).through((signal.id, time)).reversed().limit(1)
+  // The bookmark never changes the answer.
+  claim if @is_orderly() {
+    match result {
+      some(found) => @has(signal, found)
+        and found.first.time <= time
+        and is_vacant(@stretches, signal.id, found.first.time, time)
+      none => is_vacant(@stretches, signal.id, -1, time)
+    }
+  }
 
   // Each gap that was closed leaves a removed row inside its stretch, which a walk has to step over
   // until the store's files are merged. So don't walk through the bookmarked stretch.
   if @bookmarks.get(signal.id) is some(start) and start <= time {
     bookmarked = @stretches.get((signal.id, start)) else panic("`add` keeps the bookmark current")
     if time <= bookmarked.last.time { return bookmarked }
-    rows = rows.after((signal.id, bookmarked.last.time))
-    return rows.next()?.value() else bookmarked
+    return timeline.last(@stretches, signal.id, bookmarked.last.time + 1, time)?.1 else bookmarked
   }
 
-  rows.next()?.value()
+  timeline.last(@stretches, signal.id, 0, time)?.1
 }
 
 fn History.stretch_after(self, signal: Signal, time: Time) -> Stretch? {
-  var rows = @stretches.all().under(signal.id).after((signal.id, time)).limit(1)
-  rows.next()?.value()
+  claim if @is_orderly() {
+    match result {
+      some(found) => @has(signal, found)
+        and time < found.first.time
+        and is_vacant(@stretches, signal.id, time, found.first.time - 1)
+      none => is_vacant(@stretches, signal.id, time, units.max_time)
+    }
+  }
+
+  timeline.first(@stretches, signal.id, time, units.max_time)?.1
 }

@@ -19,11 +19,20 @@ pub const database = saved_state.Database<State>.new()
 pub State is saved_state.Stored {
   fn rules(before: State, after: State, edit tx: saved_state.Tx) {
     signals_are_fixed = after.signals.all_old_rows(before.signals, _ => false)
-    tx.guard_rule("a signal is never redefined or removed", signals_are_fixed)
+    kept_fixed = tx.keeps_rule("a signal is never redefined or removed", signals_are_fixed)
+    proved require kept_fixed
+
+    if not tx.skips_proof {
+      proved require if before.history.is_orderly() { after.history.is_orderly() }
+    }
   }
 }
 
-pub fn State.new() -> State { State {} }
+pub fn State.new() -> State {
+  claim result.history.is_orderly()
+
+  State {}
+}
 
 // Repeating a definition does nothing, so a client that got no reply can send it again.
 pub fn State.define(edit self, name: Name, definition: Definition) {
