@@ -18,10 +18,33 @@ pub fn Compressor.tip(self) -> Point {
   }
 }
 
+// Whether a compressor may become `next` while it keeps just `keep`. It may only forget its tip if
+// that repeats a switch's value, or if the same line goes on and protects all that it did.
+pub spec fn Compressor.leads_to(self, kind: Kind, next: Compressor, keep: Point?) -> Bool {
+  if keep is some(point) and point != @tip() { return false }
+  match (kind, next) {
+    (:analog(tolerance), :swinging(door)) => door.protects(door.tip)
+      and if keep is not none {
+        door.hinge == @tip() and door.tolerance == tolerance
+      } else {
+        self is :swinging(was)
+          and door.hinge == was.hinge
+          and door.tolerance == was.tolerance
+          and every sample: Point {
+            if was.protects(sample) { door.protects(sample) }
+          }
+      }
+    (:switch, :needed(tip) | :repeat(tip)) =>
+      (keep is none) == (self is :repeat(_)) and (next is :repeat(_)) == (tip.value == @tip().value)
+    else => false
+  }
+}
+
 // Makes `next` the tip. Returns the old tip if it has to be kept.
 pub fn Compressor.add(edit self, kind: Kind, next: Point) -> Point? {
   require @tip().time < next.time
   claim @tip() == next
+  claim (old self).leads_to(kind, self, result)
 
   tip = @tip()
   match kind {

@@ -5,7 +5,7 @@ import server/store
 import ./samples { Outcome, Reading, Sample }
 import ./segment { Point }
 import ./signals { Signal }
-import ./stretch { Stretch }
+import ./stretch { Repair, Stretch, repair_loses_nothing }
 import ./timeline { is_vacant }
 import ./units { Period, Time, Value }
 
@@ -58,9 +58,21 @@ fn History.bookmark(edit self, signal: Signal, stretch: Stretch) {
 
 // If two stretches join, this updates their points, and returns the stretch for the caller to save.
 fn History.join(edit self, signal: Signal, earlier: Stretch, later: Stretch) -> Stretch? {
+  // **Repairs.** Every sample of either stretch is still redrawn well enough.
+  claim if result is some(joined)
+      and earlier.fits(old @points, signal)
+      and later.fits(old @points, signal)
+      and is_vacant(old @points, signal.id, earlier.last.time, later.first.time - 1) {
+    joined.takes_over(earlier, later, old @points, @points, signal)
+  }
+
   joint = try earlier.join(later, signal.definition)
   if joint.keep is some(point) { @points.put((signal.id, point.time), point.value) }
   if joint.drop is some(time) { @points.remove((signal.id, time)) }
+
+  spec repair = Repair { signal, earlier, later, joint, before: old @points, after: @points }
+  prove joint.turns(old @points, @points, signal.id)
+  proof if repair.is_proper() { repair_loses_nothing(repair) }
   joint.stretch
 }
 

@@ -1,12 +1,16 @@
 // A stretch is a series of a signal's samples that have one quality and no gap. Lines are only ever
 // drawn inside a good one. Each sample starts as a stretch of its own, and `join` is the only way
 // to make a longer one, whether the sample is on time or late.
+part line, proofs/stretch
+
 import server/store
-import ./compressor { Compressor }
+import ./compressor { Compressor, is_between }
+import ./door { Door, protected_is_near }
 import ./samples { Sample, gap_between }
-import ./segment { Point }
-import ./signals { Definition }
-import ./units { Time }
+import ./segment { Point, is_near }
+import ./signals { Definition, Kind, Signal }
+import ./timeline { Timeline, is_vacant }
+import ./units { Time, Value }
 
 pub type Stretch { pub readonly first: Sample, pub readonly last: Sample, compressor: Compressor? }
   where first.time <= last.time and compressor?.tip() == last.point()
@@ -49,6 +53,9 @@ pub fn Stretch.join(self, later: Stretch, definition: Definition) -> Joint? {
   claim if result is some(joint) and joint.drop is some(time) {
     definition.kind is :switch and time == later.first.time and later.first.reading == @last.reading
   }
+
+  // The earlier line's end is kept, unless a line to the later one's start can stand in for it.
+  claim if result is some(joint) { joint.carries_on(self, later, definition.kind) }
 
   if gap_between(@last, later.first, definition.max_silence) is not none { return none }
   if @last.quality() != later.first.quality() { return none }

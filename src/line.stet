@@ -1,0 +1,130 @@
+// How a stretch and the stored points make a line together, in terms that claims can use.
+part of stretch
+
+pub type Points = Timeline<Value>
+
+pub spec fn is_stored(points: Points, id: Size, point: Point) -> Bool {
+  points.row((id, point.time)) == point.value
+}
+
+// Whether the latest stored point from `start` through the sample's time has the sample's value.
+spec fn is_held(points: Points, id: Size, start: Time, sample: Point) -> Bool {
+  any since: Time {
+    start <= since <= sample.time
+      and points.row((id, since)) == sample.value
+      and is_vacant(points, id, since, sample.time)
+  }
+}
+
+// Whether two stored points are neighbors, and the line between them is near the sample.
+spec fn is_spanned(points: Points, signal: Signal, from: Point, to: Point, sample: Point) -> Bool {
+  is_stored(points, signal.id, from)
+    and is_stored(points, signal.id, to)
+    and is_vacant(points, signal.id, from.time, to.time - 1)
+    and is_between(signal.definition.kind, from, to, sample)
+}
+
+// Whether the stretch's first point is stored, and its compressor goes on from the last that is. A
+// stretch that isn't good has no points.
+pub spec fn Stretch.fits(self, points: Points, signal: Signal) -> Bool {
+  (id, kind) = (signal.id, signal.definition.kind)
+  if @first.number > @last.number { return false }
+  compressor = @compressor else return is_vacant(points, id, @first.time - 1, @last.time)
+  if points.row((id, @last.time)) is not none { return false }
+  if @first == @last { return compressor is :needed(_) }
+
+  @first.point() is some(first) and is_stored(points, id, first) and match compressor {
+    :needed(_) => kind is :switch
+    :repeat(tip) => kind is :switch and is_held(points, id, @first.time, tip)
+    :swinging(door) => kind == :analog(door.tolerance)
+      and @first.time <= door.hinge.time
+      and is_stored(points, id, door.hinge)
+      and is_vacant(points, id, door.hinge.time, @last.time)
+      and door.protects(door.tip)
+  }
+}
+
+// Whether the stretch's line is close enough to a good sample, and will be whatever joins it.
+pub spec fn Stretch.redraws(self, points: Points, signal: Signal, sample: Point) -> Bool {
+  compressor = @compressor else return false
+  if sample == compressor.tip() { return true }
+
+  @first.time <= sample.time < @last.time and match signal.definition.kind {
+    :switch => is_held(points, signal.id, @first.time, sample)
+    :analog(_) => is_stored(points, signal.id, sample)
+      or (compressor is :swinging(door) and door.protects(sample))
+      or any from: Point, to: Point {
+        @first.time <= from.time
+          and to.time < @last.time
+          and is_spanned(points, signal, from, to, sample)
+      }
+  }
+}
+
+// Whether the stretch stands for a sample, of any quality.
+pub spec fn Stretch.records(self, points: Points, signal: Signal, sample: Sample) -> Bool {
+  @first.time <= sample.time <= @last.time
+    and sample.boot == @first.boot
+    and @first.number <= sample.number <= @last.number
+    and match sample.reading {
+      :good(value) => @redraws(points, signal, Point { time: sample.time, value })
+      :uncertain | :bad => sample.reading == @last.reading
+    }
+}
+
+// Whether `sample` is just `earlier` again, at a time before `later`. A switch's value lasts until
+// the next sample, and so does bad quality.
+pub spec fn is_implied(signal: Signal, earlier: Sample, later: Sample, sample: Sample) -> Bool {
+  (signal.definition.kind is :switch or earlier.reading is not :good(_))
+    and earlier.time <= sample.time < later.time
+    and sample == Sample { ..earlier, time: sample.time }
+}
+
+// Whether this stretch, with the points `after`, records all that two others did with the points
+// `before`, and what's implied between them.
+pub spec fn Stretch.takes_over(
+  self,
+  earlier: Stretch,
+  later: Stretch,
+  before: Points,
+  after: Points,
+  signal: Signal,
+) -> Bool {
+  @fits(after, signal) and every sample: Sample {
+    if earlier.records(before, signal, sample)
+        or later.records(before, signal, sample)
+        or is_implied(signal, earlier.last, later.first, sample) {
+      @records(after, signal, sample)
+    }
+  }
+}
+
+// Whether a joint is what comes of giving the later stretch's first sample to the earlier one's
+// compressor. That compressor goes on only if the sample was alone, since otherwise the later
+// stretch's own has samples to protect.
+pub spec fn Joint.carries_on(self, earlier: Stretch, later: Stretch, kind: Kind) -> Bool {
+  compressor = earlier.compressor else return @keep is none and @drop is none
+  any next: Compressor {
+    compressor.leads_to(kind, next, @keep)
+      and later.first.point() == next.tip()
+      and if later.first == later.last {
+        @stretch.compressor == next and @drop is none
+      } else {
+        @stretch.compressor == later.compressor
+          and @drop == if next is :repeat(_) { some(later.first.time) } else { none }
+      }
+  }
+}
+
+// Whether `after` is `before` with the joint's `keep` added and its `drop` removed.
+pub spec fn Joint.turns(self, before: Points, after: Points, id: Size) -> Bool {
+  every time: Time {
+    if @drop == time {
+      after.row((id, time)) is none
+    } else if @keep is some(point) and point.time == time {
+      after.row((id, time)) == point.value
+    } else {
+      after.row((id, time)) == before.row((id, time))
+    }
+  }
+}

@@ -1,0 +1,99 @@
+// Why joining two stretches leaves every sample of both within its tolerance.
+part of stretch
+
+// One join, with the stored points before and after it.
+pub spec data Repair {
+  signal: Signal,
+  earlier: Stretch,
+  later: Stretch,
+  joint: Joint,
+  before: Points,
+  after: Points,
+}
+
+pub spec fn Repair.is_proper(self) -> Bool {
+  @earlier.last.time < @later.first.time
+    and @earlier.last.number < @later.first.number
+    and @earlier.fits(@before, @signal)
+    and @later.fits(@before, @signal)
+    and is_vacant(@before, @signal.id, @earlier.last.time, @later.first.time - 1)
+    and @joint.stretch.first == @earlier.first
+    and @joint.stretch.last == @later.last
+    and @joint.carries_on(@earlier, @later, @signal.definition.kind)
+    and @joint.turns(@before, @after, @signal.id)
+}
+
+proof fn joined_fits(repair: Repair) {
+  require repair.is_proper()
+  claim repair.joint.stretch.fits(repair.after, repair.signal)
+}
+
+proof fn joined_redraws_earlier(repair: Repair, sample: Point) {
+  require repair.is_proper(), repair.earlier.redraws(repair.before, repair.signal, sample)
+  claim repair.joint.stretch.redraws(repair.after, repair.signal, sample)
+
+  Repair { signal, earlier, later, joint, before, after } = repair
+  prove every from: Point, to: Point {
+    if to.time < earlier.last.time and is_spanned(before, signal, from, to, sample) {
+      is_spanned(after, signal, from, to, sample)
+    }
+  }
+
+  // Once a door's tip is stored, what the door protected is near the line from its hinge to there.
+  prove every door: Door {
+    if door.protects(sample) { is_near(door.hinge, door.tip, sample, door.tolerance) }
+  } by {
+    protected_is_near(door, sample)
+  }
+
+  if earlier.compressor is some(:swinging(door))
+      and door.protects(sample)
+      and later.first.point() is some(seam) {
+    if joint.keep is some(tip) {
+      prove if sample.time < tip.time { is_spanned(after, signal, door.hinge, tip, sample) }
+    } else if later.first != later.last {
+      prove is_spanned(after, signal, door.hinge, seam, sample)
+    }
+  }
+}
+
+proof fn joined_redraws_later(repair: Repair, sample: Point) {
+  require repair.is_proper(), repair.later.redraws(repair.before, repair.signal, sample)
+  claim repair.joint.stretch.redraws(repair.after, repair.signal, sample)
+}
+
+proof fn joined_holds(repair: Repair, sample: Point) {
+  require repair.is_proper(), repair.signal.definition.kind is :switch
+  require repair.earlier.last.reading == :good(sample.value)
+  require repair.earlier.last.time <= sample.time < repair.later.first.time
+  claim repair.joint.stretch.redraws(repair.after, repair.signal, sample)
+}
+
+pub proof fn repair_loses_nothing(repair: Repair) {
+  require repair.is_proper()
+  claim repair.joint.stretch.takes_over(
+    repair.earlier, repair.later, repair.before, repair.after, repair.signal,
+  )
+
+  Repair { signal, earlier, later, joint, before, after } = repair
+  joined_fits(repair)
+  prove every sample: Sample {
+    if earlier.records(before, signal, sample) { joint.stretch.records(after, signal, sample) }
+  } by {
+    if sample.point() is some(point) { joined_redraws_earlier(repair, point) }
+  }
+
+  prove every sample: Sample {
+    if later.records(before, signal, sample) { joint.stretch.records(after, signal, sample) }
+  } by {
+    if sample.point() is some(point) { joined_redraws_later(repair, point) }
+  }
+
+  prove every sample: Sample {
+    if is_implied(signal, earlier.last, later.first, sample) {
+      joint.stretch.records(after, signal, sample)
+    }
+  } by {
+    if sample.point() is some(point) { joined_holds(repair, point) }
+  }
+}
