@@ -1,11 +1,11 @@
 // All that's stored of the signals' samples. It keeps growing, so it's on disk.
-part layout
+part layout, proofs/history
 
 import server/store
 import ./samples { Outcome, Reading, Sample }
 import ./segment { Point }
 import ./signals { Signal }
-import ./stretch { Repair, Stretch, repair_loses_nothing }
+import ./stretch { Repair, Stretch, is_implied, repair_loses_nothing, stretch_is_undisturbed }
 import ./timeline { is_vacant }
 import ./units { Period, Time, Value }
 
@@ -27,7 +27,25 @@ pub fn History.new() -> History { History {} }
 // ## Writing
 
 pub fn History.add(edit self, signal: Signal, sample: Sample) -> Outcome {
-  claim if (old self).is_orderly() { @is_orderly() }
+  spec before = old self
+  spec was_sound = before.is_sound(signal)
+  claim if before.is_orderly() { @is_orderly() }
+  claim if was_sound { @is_sound(signal) }
+  claim every id: Size {
+    if id != signal.id { @agrees_on(before, id) }
+  }
+
+  // **Tolerance.** A sample that's added is recorded, and stays so whatever arrives later.
+  claim if was_sound and result is :added { @records(signal, sample) }
+  claim if was_sound {
+    every other: Sample {
+      if before.records(signal, other) { @records(signal, other) }
+    }
+  }
+
+  // **Conflicts.** A sample is added exactly if nothing covers its time, or else changes nothing.
+  claim if was_sound { (result is :added) == not before.covers(signal, sample.time) }
+  claim if result is not :added { @agrees_on(before, signal.id) }
 
   earlier = @stretch_through(signal, sample.time)
   if earlier is some(around) and sample.time <= around.last.time {
@@ -35,19 +53,39 @@ pub fn History.add(edit self, signal: Signal, sample: Sample) -> Outcome {
     return if @accounts_for(signal, around, sample) { :repeated } else { :conflicting }
   }
 
+  prove if was_sound { not before.covers(signal, sample.time) }
+  prove if was_sound {
+    is_vacant(@points, signal.id, if earlier is some(e) { e.last.time } else { -1 }, sample.time)
+  }
+
   var stretch = Stretch(sample)
+  prove if was_sound {
+    stretch.fits(@points, signal) and stretch.records(@points, signal, sample)
+  }
+
   if earlier is some(neighbor) and @join(signal, neighbor, stretch) is some(joined) {
     stretch = joined
   }
 
-  if @stretch_after(signal, sample.time) is some(later)
-      and @join(signal, stretch, later) is some(joined) {
-    @stretches.remove((signal.id, later.first.time))
+  prove if was_sound {
+    stretch.fits(@points, signal) and stretch.records(@points, signal, sample)
+  }
+
+  later = @stretch_after(signal, sample.time)
+  proof if was_sound and later is some(neighbor) {
+    stretch_is_undisturbed(neighbor, before.points, @points, signal)
+    prove is_vacant(@points, signal.id, sample.time, neighbor.first.time - 1)
+  }
+
+  if later is some(neighbor) and @join(signal, stretch, neighbor) is some(joined) {
+    @stretches.remove((signal.id, neighbor.first.time))
     stretch = joined
   }
 
   @stretches.put((signal.id, stretch.first.time), stretch)
   @bookmark(signal, stretch)
+  prove if before.is_orderly() { @is_orderly() }
+  proof if was_sound { merge_loses_nothing(before, self, signal, stretch) }
   :added
 }
 

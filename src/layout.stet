@@ -24,3 +24,37 @@ pub spec fn History.is_orderly(self) -> Bool {
 spec fn History.has(self, signal: Signal, stretch: Stretch) -> Bool {
   @stretches.row((signal.id, stretch.first.time)) == stretch
 }
+
+// Whether the time is in one of the signal's stretches, and so not in a gap.
+pub spec fn History.covers(self, signal: Signal, time: Time) -> Bool {
+  any stretch: Stretch { @has(signal, stretch) and stretch.spans(time) }
+}
+
+// Whether each of the signal's stretches has the points that it needs, and there are no others.
+pub spec fn History.is_sound(self, signal: Signal) -> Bool {
+  do_stretches_fit = every stretch: Stretch {
+    if @has(signal, stretch) { stretch.fits(@points, signal) }
+  }
+
+  are_points_covered = every time: Time {
+    if @points.row((signal.id, time)) is not none { @covers(signal, time) }
+  }
+
+  @is_orderly() and do_stretches_fit and are_points_covered
+}
+
+// Whether the history stands for a sample. `add` claims that this is true from when a sample is
+// added, and `reading_at` claims what it means for the curve.
+pub spec fn History.records(self, signal: Signal, sample: Sample) -> Bool {
+  any stretch: Stretch {
+    @has(signal, stretch) and stretch.records(@points, signal, sample)
+  }
+}
+
+// Whether a signal has the same stretches and points in both histories.
+pub spec fn History.agrees_on(self, other: History, id: Size) -> Bool {
+  every time: Time {
+    @stretches.row((id, time)) == other.stretches.row((id, time))
+      and @points.row((id, time)) == other.points.row((id, time))
+  }
+}

@@ -3,6 +3,8 @@ part of stretch
 
 pub type Points = Timeline<Value>
 
+pub spec fn Stretch.spans(self, time: Time) -> Bool { @first.time <= time <= @last.time }
+
 pub spec fn is_stored(points: Points, id: Size, point: Point) -> Bool {
   points.row((id, point.time)) == point.value
 }
@@ -63,7 +65,7 @@ pub spec fn Stretch.redraws(self, points: Points, signal: Signal, sample: Point)
 
 // Whether the stretch stands for a sample, of any quality.
 pub spec fn Stretch.records(self, points: Points, signal: Signal, sample: Sample) -> Bool {
-  @first.time <= sample.time <= @last.time
+  @spans(sample.time)
     and sample.boot == @first.boot
     and @first.number <= sample.number <= @last.number
     and match sample.reading {

@@ -97,3 +97,35 @@ pub proof fn repair_loses_nothing(repair: Repair) {
     if sample.point() is some(point) { joined_holds(repair, point) }
   }
 }
+
+// A stretch depends only on the points within it.
+pub proof fn stretch_is_undisturbed(
+  stretch: Stretch,
+  before: Points,
+  after: Points,
+  signal: Signal,
+) {
+  require stretch.fits(before, signal)
+  require every time: Time {
+    if stretch.spans(time) {
+      after.row((signal.id, time)) == before.row((signal.id, time))
+    }
+  }
+
+  claim stretch.fits(after, signal)
+  claim every sample: Sample {
+    if stretch.records(before, signal, sample) { stretch.records(after, signal, sample) }
+  }
+
+  prove every from: Point, to: Point, sample: Point {
+    if stretch.spans(from.time)
+        and stretch.spans(to.time)
+        and is_spanned(before, signal, from, to, sample) {
+      is_spanned(after, signal, from, to, sample)
+    }
+  }
+
+  prove every sample: Point {
+    if stretch.redraws(before, signal, sample) { stretch.redraws(after, signal, sample) }
+  }
+}
