@@ -2,10 +2,13 @@
 part layout, proofs/history
 
 import server/store
+import ./compressor { redrawn_within_tolerance }
 import ./samples { Outcome, Reading, Sample }
 import ./segment { Point }
 import ./signals { Signal }
-import ./stretch { Repair, Stretch, is_implied, repair_loses_nothing, stretch_is_undisturbed }
+import ./stretch {
+  Repair, Stretch, is_implied, neighbors_redraw, repair_loses_nothing, stretch_is_undisturbed,
+}
 import ./timeline { is_vacant }
 import ./units { Period, Time, Value }
 
@@ -46,6 +49,17 @@ pub fn History.add(edit self, signal: Signal, sample: Sample) -> Outcome {
   // **Conflicts.** A sample is added exactly if nothing covers its time, or else changes nothing.
   claim if was_sound { (result is :added) == not before.covers(signal, sample.time) }
   claim if result is not :added { @agrees_on(before, signal.id) }
+
+  // A recorded sample that's sent again is a repeat, and one that contradicts it isn't.
+  claim if was_sound and before.records(signal, sample) { result is :repeated }
+  claim if was_sound and result is not :conflicting {
+    every first: Sample {
+      if before.records(signal, first) and first.time == sample.time {
+        first.boot == sample.boot
+          and is_within(first.reading, sample.reading, 2 * allowance(signal))
+      }
+    }
+  }
 
   earlier = @stretch_through(signal, sample.time)
   if earlier is some(around) and sample.time <= around.last.time {
@@ -130,6 +144,17 @@ fn History.accounts_for(self, signal: Signal, stretch: Stretch, sample: Sample) 
 
 // What the redrawn curve shows at a time, or none in a gap.
 pub fn History.reading_at(self, signal: Signal, time: Time) -> Reading? {
+  claim if @is_sound(signal) { (result is not none) == @covers(signal, time) }
+
+  // **Tolerance.** The curve is close enough to each recorded sample, and has its quality.
+  claim if @is_sound(signal) {
+    every sample: Sample {
+      if @records(signal, sample) and sample.time == time {
+        result is some(drawn) and is_within(drawn, sample.reading, allowance(signal))
+      }
+    }
+  }
+
   stretch = try @stretch_through(signal, time)
   if time > stretch.last.time { return none }
   @reading_in(signal, stretch, time)
@@ -137,11 +162,34 @@ pub fn History.reading_at(self, signal: Signal, time: Time) -> Reading? {
 
 fn History.reading_in(self, signal: Signal, stretch: Stretch, time: Time) -> Reading {
   require stretch.first.time <= time <= stretch.last.time
+  claim if stretch.fits(@points, signal) {
+    every sample: Sample {
+      if stretch.records(@points, signal, sample) and sample.time == time {
+        is_within(result, sample.reading, allowance(signal))
+      }
+    }
+  }
 
   end = stretch.last.point() else return stretch.last.reading
   from = @point_through(signal, stretch, time) else end
   to = @point_after(signal, stretch, time) else end
-  :good(signal.definition.kind.redraw(from, to, time))
+  drawn = signal.definition.kind.redraw(from, to, time)
+  prove every sample: Point {
+    if stretch.fits(@points, signal)
+        and stretch.redraws(@points, signal, sample)
+        and sample.time == time {
+      (drawn - sample.value).abs() <= allowance(signal)
+    }
+  } by {
+    if time < end.time {
+      neighbors_redraw(stretch, @points, signal, from, to, sample)
+      if sample != from {
+        redrawn_within_tolerance(signal.definition.kind, from, to, sample)
+      }
+    }
+  }
+
+  :good(drawn)
 }
 
 pub type Visit = go_on | stop

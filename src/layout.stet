@@ -58,3 +58,12 @@ pub spec fn History.agrees_on(self, other: History, id: Size) -> Bool {
       and @points.row((id, time)) == other.points.row((id, time))
   }
 }
+
+// How far the curve may be from a good sample.
+spec fn allowance(signal: Signal) -> Int {
+  if signal.definition.kind is :analog(tolerance) { tolerance } else { 0 }
+}
+
+spec fn is_within(one: Reading, other: Reading, distance: Int) -> Bool {
+  if (one, other) is (:good(a), :good(b)) { -distance <= a - b <= distance } else { one == other }
+}

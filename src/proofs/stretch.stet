@@ -129,3 +129,25 @@ pub proof fn stretch_is_undisturbed(
     if stretch.redraws(before, signal, sample) { stretch.redraws(after, signal, sample) }
   }
 }
+
+// The line that's near a sample is the one between the points on either side of it.
+pub proof fn neighbors_redraw(
+  stretch: Stretch,
+  points: Points,
+  signal: Signal,
+  from: Point,
+  to: Point,
+  sample: Point,
+) {
+  require stretch.fits(points, signal), stretch.redraws(points, signal, sample)
+  require from.time <= sample.time < to.time <= stretch.last.time
+  require is_stored(points, signal.id, from)
+  require is_stored(points, signal.id, to) or stretch.last.point() == to
+  require is_vacant(points, signal.id, from.time, to.time - 1)
+  claim sample == from or is_between(signal.definition.kind, from, to, sample)
+
+  if stretch.compressor is some(:swinging(door)) and door.protects(sample) {
+    protected_is_near(door, sample)
+    prove from == door.hinge and to == door.tip
+  }
+}
