@@ -7,7 +7,8 @@ import ./samples { Outcome, Reading, Sample }
 import ./segment { Point }
 import ./signals { Signal }
 import ./stretch {
-  Repair, Stretch, is_implied, neighbors_redraw, repair_loses_nothing, stretch_is_undisturbed,
+  Repair, Stretch, is_implied, is_stored, neighbors_redraw, repair_loses_nothing,
+  stretch_is_undisturbed,
 }
 import ./timeline { is_vacant }
 import ./units { Period, Time, Value }
@@ -58,6 +59,43 @@ pub fn History.add(edit self, signal: Signal, sample: Sample) -> Outcome {
         first.boot == sample.boot
           and is_within(first.reading, sample.reading, 2 * allowance(signal))
       }
+    }
+  }
+
+  // **Gaps.** The only time that's newly covered is between the sample and a neighbor.
+  claim if was_sound {
+    every time: Time {
+      if @covers(signal, time) and not before.covers(signal, time) and time != sample.time {
+        any from: Sample, to: Sample {
+          before.is_closed_by(signal, sample, from, to) and from.time < time < to.time
+        }
+      }
+    }
+  }
+
+  // **Repairs.** That time is always covered, whichever of the two came first.
+  claim if was_sound and result is :added {
+    every from: Sample, to: Sample {
+      if before.is_closed_by(signal, sample, from, to) { @links(signal, from, to) }
+    }
+  }
+
+  claim if was_sound {
+    every time: Time {
+      if before.covers(signal, time) { @covers(signal, time) }
+    }
+  }
+
+  // Nothing is made up: each stretch's ends, and each kept point, are real samples.
+  claim if was_sound {
+    every end: Sample {
+      if @has_end(signal, end) { before.has_end(signal, end) or end == sample }
+    }
+  }
+
+  claim if was_sound {
+    every point: Point {
+      if @has_point(signal, point) { before.has_point(signal, point) or sample.point() == point }
     }
   }
 

@@ -67,3 +67,61 @@ spec fn allowance(signal: Signal) -> Int {
 spec fn is_within(one: Reading, other: Reading, distance: Int) -> Bool {
   if (one, other) is (:good(a), :good(b)) { -distance <= a - b <= distance } else { one == other }
 }
+
+// Whether nothing is known to have happened between two samples, and their quality is the same.
+spec fn are_neighbors(signal: Signal, earlier: Sample, later: Sample) -> Bool {
+  later.boot == earlier.boot
+    and later.number == earlier.number + 1
+    and 0 < later.time - earlier.time <= signal.definition.max_silence
+    and ((earlier.reading, later.reading) is (:good(_), :good(_))
+      or earlier.reading == later.reading)
+}
+
+// Whether a new sample closes the gap from `earlier` to `later`. One of them is the sample, and the
+// other is its neighbor, at the near end of the nearest stretch.
+spec fn History.is_closed_by(
+  self,
+  signal: Signal,
+  sample: Sample,
+  earlier: Sample,
+  later: Sample,
+) -> Bool {
+  are_neighbors(signal, earlier, later)
+    and is_vacant(@stretches, signal.id, earlier.time, later.time - 1)
+    and any stretch: Stretch {
+      @has(signal, stretch)
+        and ((earlier, later) == (stretch.last, sample)
+          or (earlier, later) == (sample, stretch.first))
+    }
+}
+
+// Whether there's no gap between two samples, and a switch's value or bad quality lasts from the
+// one until the very time of the other.
+spec fn History.links(self, signal: Signal, earlier: Sample, later: Sample) -> Bool {
+  is_unbroken = every time: Time {
+    if earlier.time <= time <= later.time { @covers(signal, time) }
+  }
+
+  is_unbroken and every sample: Sample {
+    if is_implied(signal, earlier, later, sample) { @records(signal, sample) }
+  }
+}
+
+spec fn History.has_end(self, signal: Signal, sample: Sample) -> Bool {
+  any stretch: Stretch {
+    @has(signal, stretch) and (stretch.first == sample or stretch.last == sample)
+  }
+}
+
+pub spec fn History.has_point(self, signal: Signal, point: Point) -> Bool {
+  is_stored(@points, signal.id, point)
+    or any stretch: Stretch { @has(signal, stretch) and stretch.last.point() == point }
+}
+
+// **Switches.** Where a switch's value differs from a microsecond before, there's a kept point.
+pub proof fn change_is_kept(history: History, signal: Signal, previous: Sample, change: Sample) {
+  require history.is_sound(signal), signal.definition.kind is :switch
+  require history.records(signal, previous), history.records(signal, change)
+  require previous.time + 1 == change.time, previous.reading != change.reading
+  claim if change.point() is some(point) { history.has_point(signal, point) }
+}
