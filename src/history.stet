@@ -41,11 +41,7 @@ pub fn History.add(edit self, signal: Signal, sample: Sample) -> Outcome {
 
   // **Tolerance.** A sample that's added is recorded, and stays so whatever arrives later.
   claim if was_sound and result is :added { @records(signal, sample) }
-  claim if was_sound {
-    every other: Sample {
-      if before.records(signal, other) { @records(signal, other) }
-    }
-  }
+  claim if was_sound { @extends(before, signal) }
 
   // **Conflicts.** A sample is added exactly if nothing covers its time, or else changes nothing.
   claim if was_sound { (result is :added) == not before.covers(signal, sample.time) }
@@ -77,12 +73,6 @@ pub fn History.add(edit self, signal: Signal, sample: Sample) -> Outcome {
   claim if was_sound and result is :added {
     every from: Sample, to: Sample {
       if before.is_closed_by(signal, sample, from, to) { @links(signal, from, to) }
-    }
-  }
-
-  claim if was_sound {
-    every time: Time {
-      if before.covers(signal, time) { @covers(signal, time) }
     }
   }
 

@@ -71,25 +71,46 @@ fn save(burst: [Delivery]) -> List<List<Verdict>> {
   claim if succeeds { saved_state.Database.change returned _ }
 
   database.change(rules.no_caller(), (state, _) => {
-    burst.map(delivery => record(edit state, delivery.batch.reports))
+    spec before = state
+    burst.map(delivery => {
+      invariant if before.is_valid() { state.is_valid() and state.extends(before) }
+
+      record(edit state, delivery.batch.reports)
+    })
   })
 }
 
 // Returns a verdict for each line. The samples are added in order of time, so that a batch that
 // lists its newest first compresses as well as any other.
 fn record(edit state: State, reports: [Report?]) -> List<Verdict> {
+  spec before = old state
+  claim if before.is_valid() { state.is_valid() and state.extends(before) }
+  claim if before.is_valid() { bears_out(state, reports, result) }
+
   var verdicts = List.filled(reports.size, Verdict.malformed)
   order = List
     .filled_by(reports.size, i => i)
     .filter_map(i => reports[i].map(report => (report.sample.time, i)))
     .sorted()
   for (_, i) in order {
+    invariant if before.is_valid() { state.is_valid() and state.extends(before) }
+    invariant if before.is_valid() { bears_out(state, reports, verdicts) }
+
     report = reports[i] else panic("only well-formed lines were listed")
-    verdicts[i] = match state.signals.get(report.signal) {
-      some(signal) => :read(state.history.add(signal, report.sample))
+    verdicts[i] = match state.add(report.signal, report.sample) {
+      some(outcome) => :read(outcome)
       none => :undefined
     }
   }
 
   verdicts
+}
+
+// Whether each line has a verdict, and each that's said to be added is recorded.
+spec fn bears_out(state: State, reports: [Report?], verdicts: [Verdict]) -> Bool {
+  verdicts.size == reports.size and every i in 0..reports.size {
+    if verdicts[i] is :read(:added) {
+      reports[i] is some(report) and state.records(report.signal, report.sample)
+    }
+  }
 }

@@ -125,3 +125,18 @@ pub proof fn change_is_kept(history: History, signal: Signal, previous: Sample, 
   require previous.time + 1 == change.time, previous.reading != change.reading
   claim if change.point() is some(point) { history.has_point(signal, point) }
 }
+
+// Whether this history still records and covers all of a signal that `before` did.
+pub spec fn History.extends(self, before: History, signal: Signal) -> Bool {
+  covers_all = every time: Time {
+    if before.covers(signal, time) { @covers(signal, time) }
+  }
+
+  covers_all and every sample: Sample {
+    if before.records(signal, sample) { @records(signal, sample) }
+  }
+}
+
+pub spec fn History.is_unused(self, id: Size) -> Bool {
+  is_vacant(@stretches, id, -1, units.max_time) and is_vacant(@points, id, -1, units.max_time)
+}

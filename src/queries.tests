@@ -10,8 +10,7 @@ fn add_lines(edit state: State, lines: [Str], boot: Int = 1) {
   batch = batches.parse("BATCH 1 {boot}\n{lines.join("\n")}") else panic("it has a header")
   for line in batch.reports {
     report = line else panic("the line is well formed")
-    signal = state.signals.get(report.signal) else panic("the signal is defined")
-    expect state.history.add(signal, report.sample) == :added
+    expect state.add(report.signal, report.sample) == :added
   }
 }
 

@@ -1,15 +1,16 @@
 // The stored data, and the rules that every change to it has to follow.
 import server/saved_state
 import server/store
-import ./history { History }
+import ./history { History, signal_is_undisturbed }
 import ./rejection { Rejection }
+import ./samples { Outcome, Sample }
 import ./signals { Definition, Name, Signal }
 
 const max_signals = 100_000
 
 pub type State {
   pub readonly signals: store.Table<Name, Signal> = store.Table(max_rows: max_signals),
-  pub history: History = History(),
+  pub readonly history: History = History(),
 }
 
 pub State is store.Tables
@@ -22,20 +23,56 @@ pub State is saved_state.Stored {
     kept_fixed = tx.keeps_rule("a signal is never redefined or removed", signals_are_fixed)
     proved require kept_fixed
 
+    // No change spoils the history, or loses a sample. These are proved, and never run.
     if not tx.skips_proof {
-      proved require if before.history.is_orderly() { after.history.is_orderly() }
+      proved require if before.is_valid() { after.is_valid() and after.extends(before) }
     }
   }
 }
 
+// Each signal has an id of its own and a sound history, and the ids still to be given have no rows.
+pub spec fn State.is_valid(self) -> Bool {
+  are_sound = every name: Name {
+    if @signals.row(name) is some(signal) {
+      signal.id < @signals.size() and @history.is_sound(signal)
+    }
+  }
+
+  are_distinct = every name: Name, other: Name {
+    if @signals.row(name) is some(signal) and @signals.row(other)?.id == signal.id { name == other }
+  }
+
+  are_others_unused = every id: Size {
+    if id >= @signals.size() { @history.is_unused(id) }
+  }
+
+  @history.is_orderly() and are_sound and are_distinct and are_others_unused
+}
+
+// Whether this has every signal that `before` had, with all of its samples.
+pub spec fn State.extends(self, before: State) -> Bool {
+  every name: Name {
+    if before.signals.row(name) is some(signal) {
+      @signals.row(name) == signal and @history.extends(before.history, signal)
+    }
+  }
+}
+
+pub spec fn State.records(self, name: Name, sample: Sample) -> Bool {
+  @signals.row(name) is some(signal) and @history.records(signal, sample)
+}
+
 pub fn State.new() -> State {
-  claim result.history.is_orderly()
+  claim result.is_valid()
 
   State {}
 }
 
 // Repeating a definition does nothing, so a client that got no reply can send it again.
 pub fn State.define(edit self, name: Name, definition: Definition) {
+  claim if succeeds { @signals.row(name)?.definition == definition }
+  claim if (old self).is_valid() { @is_valid() and @extends(old self) }
+
   if @signals.get(name) is some(signal) {
     if signal.definition != definition { fail Rejection.exists }
     return
@@ -43,4 +80,24 @@ pub fn State.define(edit self, name: Name, definition: Definition) {
 
   if @signals.size() >= @signals.max_rows { fail Rejection.full }
   @signals.insert(name, Signal { id: @signals.size(), definition })
+}
+
+// Returns none if the signal isn't defined.
+pub fn State.add(edit self, name: Name, sample: Sample) -> Outcome? {
+  spec before = old self
+  claim (result is none) == (before.signals.row(name) is none)
+  claim if before.is_valid() { @is_valid() and @extends(before) }
+  claim if before.is_valid() and result == :added { @records(name, sample) }
+
+  signal = try @signals.get(name)
+  outcome = @history.add(signal, sample)
+  prove every other: Signal {
+    if other.id != signal.id and before.history.is_sound(other) {
+      @history.is_sound(other) and @history.extends(before.history, other)
+    }
+  } by {
+    signal_is_undisturbed(before.history, @history, other)
+  }
+
+  outcome
 }

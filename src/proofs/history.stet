@@ -48,3 +48,21 @@ proof fn merge_loses_nothing(before: History, after: History, signal: Signal, st
     stretch_is_undisturbed(other, before.points, after.points, signal)
   }
 }
+
+// A signal depends only on its own rows.
+pub proof fn signal_is_undisturbed(before: History, after: History, signal: Signal) {
+  require before.is_sound(signal), after.is_orderly(), after.agrees_on(before, signal.id)
+  claim after.is_sound(signal) and after.extends(before, signal)
+
+  prove every stretch: Stretch {
+    if before.has(signal, stretch) {
+      after.has(signal, stretch) and stretch.fits(after.points, signal) and every sample: Sample {
+        if stretch.records(before.points, signal, sample) {
+          stretch.records(after.points, signal, sample)
+        }
+      }
+    }
+  } by {
+    stretch_is_undisturbed(stretch, before.points, after.points, signal)
+  }
+}
