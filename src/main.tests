@@ -1,7 +1,7 @@
 // These tests run the real main on a simulated network, disk and clock.
 import tasks
 import server/scenarios {
-  checkpoint, power_loss, send_sigterm, set_disk_fault, start, udp_connect_to, write_bytes,
+  checkpoint, power_loss, send_sigterm, set_disk_fault, start, udp_connect_to, wait, write_bytes,
 }
 
 with scenarios
@@ -198,5 +198,39 @@ test "when controllers contradict each other at once, the one that's told `a` is
     power_loss()
     start([])
     expect ask("POINTS valve 0 99") == "OK 1\n10 {winner} start"
+  })
+}
+
+// A reply with another batch's id could make a controller forget samples that were never saved.
+test "batches that are saved or refused together each get their own id and verdicts" {
+  is_disk_full = each(false, true)
+  with_server(() => {
+    expect ask("DEFINE pump switch 60") == "OK"
+    if is_disk_full { set_disk_fault(:full) }
+    extras = ["", "oil 1 1 1 good", "pump"]
+    replies = simulate(only: [], () => tasks.map_index(3, i => {
+      send_datagram("BATCH 7{i} 1\npump {i} {i} 0 good\n{extras[i]}", "plc-{i}")
+    }))
+
+    expect replies
+      == if is_disk_full {
+        ["RETRY 70", "RETRY 71", "RETRY 72"]
+      } else {
+        ["ACK 70 a", "ACK 71 au", "ACK 72 am"]
+      }
+  })
+}
+
+test "an engineer's connection is closed after a line of over 1,024 bytes, or ten idle minutes" {
+  with_server(() => {
+    expect ask("SIGNALS".pad_end(1024), "wordy") == "OK 0"
+    reply = write_bytes("wordy", "{"SIGNALS".pad_end(1025)}\n", 1s)
+    expect reply.bytes() == "ERR command\n" and reply.is_closed()
+
+    expect ask("SIGNALS") == "OK 0"
+    wait(580s)
+    expect ask("SIGNALS") == "OK 0"
+    wait(601s)
+    expect write_bytes("engineer", "", 1s).is_closed()
   })
 }

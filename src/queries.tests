@@ -127,6 +127,12 @@ test "AVERAGE weighs by time, and counts only the time that a line covers" {
   expect ask(example(), "AVERAGE steam {each("50 110", "20 20", "120 999")}") == ["OK none 0"]
 }
 
+test "AVERAGE is rounded to the nearest millionth" {
+  state = state_with(["pump 1 0 1 good", "pump 2 2 0 good", "pump 3 6 0 good"])
+  expect ask(state, "AVERAGE pump 0 3") == ["OK 0.666667 3"]
+  expect ask(state, "AVERAGE pump 0 6") == ["OK 0.333333 6"]
+}
+
 test "AVERAGE is exact for the largest value over the longest time" {
   value = each("1000000000000", "-1000000000000")
   var state = State()
