@@ -33,6 +33,8 @@ pub fn History.new() -> History { History {} }
 pub fn History.add(edit self, signal: Signal, sample: Sample) -> Outcome {
   spec before = old self
   spec was_sound = before.is_sound(signal)
+
+  // The rows still fit together, and no other signal's are touched.
   claim if before.is_orderly() { @is_orderly() }
   claim if was_sound { @is_sound(signal) }
   claim every id: Size {
@@ -87,6 +89,13 @@ pub fn History.add(edit self, signal: Signal, sample: Sample) -> Outcome {
     every point: Point {
       if @has_point(signal, point) { before.has_point(signal, point) or sample.point() == point }
     }
+  }
+
+  // The bookmark follows the sample, or later lookups would be slow.
+  claim if before.is_orderly() {
+    @bookmarks.row(signal.id) is some(start)
+      and @stretches.row((signal.id, start)) is some(bookmarked)
+      and bookmarked.spans(sample.time)
   }
 
   earlier = @stretch_through(signal, sample.time)
