@@ -104,9 +104,15 @@ pub fn History.add(edit self, signal: Signal, sample: Sample) -> Outcome {
     return if @accounts_for(signal, around, sample) { :repeated } else { :conflicting }
   }
 
+  // The sample is in a gap, so no point lies between it and the stretch before.
   prove if was_sound { not before.covers(signal, sample.time) }
   prove if was_sound {
-    is_vacant(@points, signal.id, if earlier is some(e) { e.last.time } else { -1 }, sample.time)
+    is_vacant(
+      @points,
+      signal.id,
+      if earlier is some(previous) { previous.last.time } else { -1 },
+      sample.time,
+    )
   }
 
   var stretch = Stretch(sample)
@@ -123,6 +129,8 @@ pub fn History.add(edit self, signal: Signal, sample: Sample) -> Outcome {
   }
 
   later = @stretch_after(signal, sample.time)
+
+  // The first join only touched points before the sample.
   proof if was_sound and later is some(neighbor) {
     stretch_is_undisturbed(neighbor, before.points, @points, signal)
     prove is_vacant(@points, signal.id, sample.time, neighbor.first.time - 1)

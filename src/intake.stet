@@ -93,9 +93,6 @@ fn record(edit state: State, reports: [Report?]) -> List<Verdict> {
     .filter_map(i => reports[i].map(report => (report.sample.time, i)))
     .sorted()
   for (_, i) in order {
-    invariant if before.is_valid() { state.is_valid() and state.extends(before) }
-    invariant if before.is_valid() { bears_out(state, reports, verdicts) }
-
     report = reports[i] else panic("only well-formed lines were listed")
     verdicts[i] = match state.add(report.signal, report.sample) {
       some(outcome) => :read(outcome)

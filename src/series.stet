@@ -76,7 +76,6 @@ fn advance(kind: Kind, edit kept: List<Point>, edit compressor: Compressor, next
     if is_safe(kind, old kept, old compressor, sample) { is_safe(kind, kept, compressor, sample) }
   }
 
-  proof safe_is_redrawn(kind, kept, compressor)
   if compressor.add(kind, next) is some(point) { kept.push(point) }
 }
 

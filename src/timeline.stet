@@ -30,6 +30,8 @@ pub fn first<V: store.DiskRow + Plain>(
   claim is_vacant(rows, id, after, if result is some((time, _)) { time - 1 } else { through })
 
   (key, row) = try rows.all().after((id, after)).through((id, through)).limit(1).to_list().first()
+
+  // Keys sort by signal first, so one that's between two of this signal's is its own.
   prove key.0 == id
   prove after < key.1
   prove key.1 <= through
@@ -53,6 +55,8 @@ pub fn last<V: store.DiskRow + Plain>(
 
   (key, row) =
     try rows.all().from((id, from)).through((id, through)).reversed().limit(1).to_list().first()
+
+  // Keys sort by signal first, so one that's between two of this signal's is its own.
   prove key.0 == id
   prove from <= key.1
   prove key.1 <= through

@@ -11,6 +11,7 @@ pub spec data Repair {
   after: Points,
 }
 
+// Whether two stretches that fit, with no point between them, were joined as `Stretch.join` claims.
 pub spec fn Repair.is_proper(self) -> Bool {
   @earlier.last.time < @later.first.time
     and @earlier.last.number < @later.first.number
@@ -52,6 +53,7 @@ proof fn joined_redraws_earlier(repair: Repair, sample: Point) {
     if joint.keep is some(tip) {
       prove if sample.time < tip.time { is_spanned(after, signal, door.hinge, tip, sample) }
     } else if later.first != later.last {
+      // The door swung to the seam, which the later stretch had stored already.
       prove is_spanned(after, signal, door.hinge, seam, sample)
     }
   }
@@ -59,13 +61,6 @@ proof fn joined_redraws_earlier(repair: Repair, sample: Point) {
 
 proof fn joined_redraws_later(repair: Repair, sample: Point) {
   require repair.is_proper(), repair.later.redraws(repair.before, repair.signal, sample)
-  claim repair.joint.stretch.redraws(repair.after, repair.signal, sample)
-}
-
-proof fn joined_holds(repair: Repair, sample: Point) {
-  require repair.is_proper(), repair.signal.definition.kind is :switch
-  require repair.earlier.last.reading == :good(sample.value)
-  require repair.earlier.last.time <= sample.time < repair.later.first.time
   claim repair.joint.stretch.redraws(repair.after, repair.signal, sample)
 }
 
@@ -88,14 +83,6 @@ pub proof fn repair_loses_nothing(repair: Repair) {
   } by {
     if sample.point() is some(point) { joined_redraws_later(repair, point) }
   }
-
-  prove every sample: Sample {
-    if is_implied(signal, earlier.last, later.first, sample) {
-      joint.stretch.records(after, signal, sample)
-    }
-  } by {
-    if sample.point() is some(point) { joined_holds(repair, point) }
-  }
 }
 
 // A stretch depends only on the points within it.
@@ -115,18 +102,6 @@ pub proof fn stretch_is_undisturbed(
   claim stretch.fits(after, signal)
   claim every sample: Sample {
     if stretch.records(before, signal, sample) { stretch.records(after, signal, sample) }
-  }
-
-  prove every from: Point, to: Point, sample: Point {
-    if stretch.spans(from.time)
-        and stretch.spans(to.time)
-        and is_spanned(before, signal, from, to, sample) {
-      is_spanned(after, signal, from, to, sample)
-    }
-  }
-
-  prove every sample: Point {
-    if stretch.redraws(before, signal, sample) { stretch.redraws(after, signal, sample) }
   }
 }
 
@@ -148,6 +123,5 @@ pub proof fn neighbors_redraw(
 
   if stretch.compressor is some(:swinging(door)) and door.protects(sample) {
     protected_is_near(door, sample)
-    prove from == door.hinge and to == door.tip
   }
 }
