@@ -1,5 +1,8 @@
 # Notes
 
+## Open question
+- Should a stray sample be able to hold a gap open, against rule 4? Say that samples 1 and 3 are stored, and a clock that's been set back puts sample 4 between them. It's added, and so can't be dropped (rule 5). When sample 2 comes, the line stays broken on both sides of sample 4, and GAPS may call 3 missing. The other choice is to refuse a sample whose number doesn't fit its gap, which loses a real reading. For now, it's added.
+
 ## Rules that must always hold
 1. Every good sample that the server added lies within its signal's tolerance of the redrawn curve.
 2. No line is drawn across a gap or a stretch of bad quality, and no average counts that time. A gap is a missing number, a controller's restart, or a silence longer than the signal's own limit.
@@ -20,6 +23,7 @@
 - A switch may have any values, such as 0, 1 and 2. With 0 and 1, its average is the share of the time that it was on.
 - A sample counts as a repeat if its time and number both fall in one recorded stretch, and it agrees with the curve there. The original may be gone, so the two aren't compared.
 - A sample at a time that no stretch covers is always added, whatever its number, and however far that is from the server's clock.
+- A batch's samples count as arriving in order of time, and those with the same time in the order of their lines. So if a clock is set back within one batch, only ties are refused, and the line breaks around the rest.
 - GAPS doesn't list the time before a signal's first sample or after its last, or between two neighbors of different quality. CURVE shows all three as `gap`.
 - A redrawn value is rounded down to a millionth, and an average to the nearest.
 - There can be 100,000 signals, and neither they nor their history is ever removed.

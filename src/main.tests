@@ -234,3 +234,22 @@ test "an engineer's connection is closed after a line of over 1,024 bytes, or te
     expect write_bytes("engineer", "", 1s).is_closed()
   })
 }
+
+test "a stray sample inside a gap keeps late samples from closing it" {
+  with_server(() => {
+    expect ask("DEFINE steam analog 0.5 60") == "OK"
+    expect send(["steam 1 10 5 good", "steam 3 30 5 good"]) == "ACK 1 aa"
+    expect send(["steam 4 25 9 good"]) == "ACK 1 a"
+    expect send(["steam 2 20 5 good"]) == "ACK 1 a"
+    expect ask("GAPS steam 0 99") == "OK 2\n20 25 missing 3 3\n25 30 restart"
+  })
+}
+
+test "a clock that's set back within one batch breaks the line, and only a tie is refused" {
+  with_server(() => {
+    expect ask("DEFINE steam analog 0.5 60") == "OK"
+    lines = ["steam 1 10 5 good", "steam 2 20 5 good", "steam 3 15 9 good", "steam 4 20 9 good"]
+    expect send(lines) == "ACK 1 aaac"
+    expect ask("POINTS steam 0 99") == "OK 3\n10 5 start\n15 9 start\n20 5 start"
+  })
+}
