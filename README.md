@@ -66,24 +66,37 @@ A rejection is `ERR` and a word that src/rejection.stet explains. `ERR command` 
 
 ## How sure each rule is
 
-**Proved:**
-- For any unbroken series of good samples, the points that the compressor keeps are real samples, and redraw every other one within the tolerance, rounding included. They have every change of a switch, with its exact time (src/series.stet).
-- Two stretches of samples are joined exactly when their numbers follow on in the same boot, their quality is the same, and they're no further apart than the signal allows. Joining drops a kept point only where a switch turns out not to have changed (src/stretch.stet).
-- A batch is acknowledged only after the store has reported its change saved (src/intake.stet). The store itself is trusted.
-- The tolerance that's worked out for SAVINGS's `estimate` is exactly √(asked² − own²), rounded down to a millionth, and is 0 at the signal's own (src/thinning.stet). The counting is only tested.
+The numbers are those of the rules in NOTES.md.
+
+**Proved of the stored history,** for any samples in any order of arrival (src/history.stet, in terms that src/layout.stet and src/line.stet define):
+- At the time of each good sample that was added, the curve is within the tolerance, rounding included. It stays so through every later repair. At the time of any other added sample, it shows that sample's quality (1, 2).
+- A new sample closes a gap exactly when it and the near end of the nearest stretch are neighbors: their numbers follow on in the same boot, their quality is the same, and they're no further apart than the signal allows. Every other gap stays a gap, and the time between two bad or uncertain neighbors shows their quality (2, 4).
+- A switch's curve holds each sample's value until the very time of its next neighbor, and each change is a kept point. Every kept point is a real sample (3).
+- A sample is added exactly when nothing covers its time, and otherwise changes no stretch or point. One that was added is a repeat if it's sent again. One with the same time as an added one is a conflict if its boot or quality differs, or its value differs by more than twice the tolerance (4, 10).
+- A signal's stretches never overlap, its bookmark is the stretch that its last sample fell in, and its samples never touch another signal's stretches or points.
+
+**Proved of every change that the server saves** (src/state.stet): it leaves the history as those proofs need it, loses no sample that was added, and neither redefines nor removes a signal (1, 11).
+
+These proofs trust the store's tables to do what they claim. They start from an empty folder, and nothing checks that the rows in an existing one fit together. They stop at the value that's looked up for one time, so the replies that are made from the history are only tested.
+
+**Also proved:**
+- A line's verdict is "added" only if its sample is then in the history, and a batch is acknowledged only after the store has reported its change saved (5, src/intake.stet). That each reply has its own batch's id and letters is only tested.
+- For any unbroken series of good samples, the points that the compressor keeps are real samples, and redraw every other one within the tolerance (src/series.stet). SAVINGS thins with that compressor.
+- The tolerance that's worked out for SAVINGS's `estimate` is exactly √(asked² − own²), rounded down to a millionth, and is 0 at the signal's own (8, src/thinning.stet). The counting is only tested.
 - No datagram or request can make a parser panic.
 
 **Only tested:**
-- Storing those points and finding them again, and so the rules from end to end. Generated samples are lost, repeated and delayed, and the curve is compared with each of them. test/plant.py does the same to the built server.
-- That a point is kept only when a line past it would stray, by comparison with a compressor that remembers every sample.
-- That acknowledged samples survive crashes, power failures and full disks.
-- SAVINGS's counts, against that same compressor, on generated signals and periods: thinning to `safe` leaves every good sample within the tolerance asked for, `estimate` equals `safe` at the signal's own, and neither crosses a gap or bad quality.
-- What the parsers read, and the listings and averages.
+- That no more points are kept than need be (6), and which ones a repair keeps. Generated samples are lost, repeated, delayed and contradicted, and after each one the history is compared with a model that remembers them all (src/model.tests).
+- Against that model too: an analog curve's values between its samples, and whether any other sample at a covered time is a repeat or a conflict (10).
+- POINTS, GAPS and CURVE, against the model, over generated periods and in small pages. AVERAGE is compared with the samples' own average.
+- That acknowledged samples survive crashes, power failures and full disks (5). test/plant.py also kills the built server, and checks every sample against its replies.
+- SAVINGS's counts, against a slow compressor, on generated signals and periods: thinning to `safe` leaves every good sample within the tolerance asked for, `estimate` equals `safe` at the signal's own, and neither crosses a gap or bad quality (7, 8, 9).
+- What the parsers read, and a connection's limits.
 
-**Checked at run time:** a signal is never redefined or removed.
+**Checked at run time** as well as proved: a signal is never redefined or removed.
 
 On one core, it took over 100,000 samples a second in large batches. With ten million points stored it used 120 MB of memory, and averaged them all in under two seconds.
 
 ## The code
 
-Samples pass through `intake` and `batches` to `history`, which stores them as a `stretch` of samples with no gap. Each good stretch has a `compressor`, which uses a `door` for an analog signal. Requests pass through `talk` and `requests` to `queries`.
+Samples pass through `intake`, `batches` and `state` to `history`, which stores them as a `stretch` of samples with no gap, and finds them again by `timeline`. Each good stretch has a `compressor`, which uses a `door` for an analog signal. Requests pass through `talk` and `requests` to `queries`. The lemmas behind the history's claims are in src/proofs/.
