@@ -253,3 +253,16 @@ test "a clock that's set back within one batch breaks the line, and only a tie i
     expect ask("POINTS steam 0 99") == "OK 3\n10 5 start\n15 9 start\n20 5 start"
   })
 }
+
+test "a controller may pick its boot and its batches' ids from all of 64 bits" {
+  with_server(() => {
+    expect ask("DEFINE pump switch 60") == "OK"
+    expect send_datagram("BATCH 1 18446744073709551615\npump 1 10 0 good") == "ACK 1 a"
+    expect send_datagram("BATCH 9223372036854775808 18446744073709551614\npump 2 20 0 good")
+      == "ACK 9223372036854775808 a"
+    power_loss()
+    start([])
+    expect send_datagram("BATCH 3 18446744073709551614\npump 3 30 0 good", "again") == "ACK 3 a"
+    expect ask("GAPS pump 0 99", "after") == "OK 1\n10 20 restart"
+  })
+}
