@@ -41,3 +41,34 @@ test "no reply is longer than its datagram" (lines: List<List<u8>>) {
   expect acknowledgment(batch.id, batch.reports.map(_ => Verdict.malformed)).size <= datagram.size
   expect request_to_retry(batch.id).size <= datagram.size
 }
+
+type Digit = Int where 0 <= it <= 9
+
+fn digits_of(first: Digit, others: [Digit]) -> Text {
+  "{first}{others.map(digit => "{digit}").join("")}"
+}
+
+// A controller that gets no reply sends the same batch forever.
+test "a header of any two whole numbers is answered, with the id as it was written" (
+  first: Digit,
+  others: List<Digit>,
+) {
+  number = digits_of(first, others).repeat(each(1, 20))
+  (id, boot) = each((number, "1"), ("1", number))
+  batch = parse("BATCH {id} {boot}\npump 1 10 0 good") else panic("it has a header")
+  expect batch.reports.size == 1
+  expect acknowledgment(batch.id, [:read(:added)]) == "ACK {id} a\n"
+  expect request_to_retry(batch.id) == "RETRY {id}\n"
+}
+
+// Two boots that were read as one would have a line drawn across the restart between them.
+test "a boot of up to 64 bits is read exactly, and a larger one makes each line malformed" (
+  low: u64,
+) {
+  boot = each(low, u64.max_value() - low)
+  expect parse("BATCH 1 {boot}\npump 1 10 0 good")?.reports is some([some(report)])
+    and i128(report.sample.boot) == boot
+
+  too_large = i128(u64.max_value()) + 1 + low
+  expect parse("BATCH 1 {too_large}\npump 1 10 0 good")?.reports is some([none])
+}
