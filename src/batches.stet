@@ -9,18 +9,23 @@ pub const max_datagram_size = 65_536
 
 pub data Report { signal: Name, sample: Sample }
 
-// There's a report for each line after the header, which is none if the line is malformed.
-pub data Batch { id: Int, reports: List<Report?> }
+// The id is only ever sent back, so it's kept as it was written. There's a report for each line
+// after the header, which is none if the line is malformed.
+pub data Batch { id: Text, reports: List<Report?> }
 
 // Returns none unless the datagram has a header.
 pub fn parse(datagram: [u8]) -> Batch? {
   (header, body) = datagram.trim_end().cut('\n')
-  ["BATCH", id_word, boot_word] = (try header.utf8()).words().list() else return none
-  id = try id_word.parse_digits(10)
-  boot = try Boot.of(try boot_word.parse_digits(10))
+  ["BATCH", id, boot_word] = (try header.utf8()).words().list() else return none
+  if not is_whole_number(id) or not is_whole_number(boot_word) { return none }
   lines = body else return Batch { id, reports: [] }
-  Batch { id, reports: lines.split('\n').map(line => parse_report(boot, line)) }
+
+  // A boot that's too large to store makes each line malformed, so that the controller is told.
+  boot = boot_word.to_u64()
+  Batch { id, reports: lines.split('\n').map(line => parse_report(try boot, line)) }
 }
+
+fn is_whole_number(word: Str) -> Bool { word.bytes.all(byte => byte.is_digit()) }
 
 fn parse_report(boot: Boot, line: [u8]) -> Report? {
   [signal, number, time, value, quality] = (try line.utf8()).words().list() else return none
@@ -54,8 +59,8 @@ table letter(verdict: Verdict) -> Str {
 }
 
 // A sender's address can be forged, so no reply may be longer than the datagram that it answers.
-pub fn acknowledgment(id: Int, verdicts: [Verdict]) -> Text {
+pub fn acknowledgment(id: Str, verdicts: [Verdict]) -> Text {
   "ACK {id} {verdicts.map(letter).join("")}\n"
 }
 
-pub fn request_to_retry(id: Int) -> Text { "RETRY {id}\n" }
+pub fn request_to_retry(id: Str) -> Text { "RETRY {id}\n" }

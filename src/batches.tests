@@ -4,7 +4,7 @@ test "a batch has a report for each line" {
   steam = Sample { boot: 2, number: 41, time: 1_800_000_000_000_001, reading: :good(-3_500_000) }
   pump = Sample { boot: 2, number: 9, time: 12_000_000, reading: :bad }
   expect batch == Batch {
-    id: 7,
+    id: "7",
     reports: [
       Report { signal: "steam", sample: steam },
       none,

@@ -2,7 +2,7 @@
 // was given.
 import random
 import ./history { History }
-import ./samples { Reading, Sample }
+import ./samples { Boot, Reading, Sample }
 import ./signals { Definition, Kind, Signal }
 import ./units { Time }
 
@@ -21,7 +21,7 @@ pub data Plant {
 
 // Samples that are mostly good and regular, with some faults, restarts and silences.
 pub fn generate(edit rng: random.Rng, kind: Kind, scale: Int = 1) -> List<Sample> {
-  var made = List<Sample>(), boot = 0, number = 0, time = 0, value = 0, fault: Reading? = none
+  var made = List<Sample>(), boot: Boot = 0, number = 0, time = 0, value = 0, fault: Reading? = none
   for _ in 0..rng.below(60) {
     number += 1
     time += 1 + rng.below(if rng.below(15) == 0 { 3 * max_silence } else { max_silence })

@@ -6,7 +6,7 @@ import ./units { Interval, Time, Value }
 
 // A controller picks a new boot number whenever it starts its numbering again. Otherwise, sample 5
 // from before a restart could pass for the neighbor of sample 6 from after it.
-pub type Boot = Int where it >= 0
+pub type Boot = u64
 pub type Number = Int where it >= 0
 
 pub type Quality = good | uncertain | bad
