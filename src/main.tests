@@ -266,3 +266,14 @@ test "a controller may pick its boot and its batches' ids from all of 64 bits" {
     expect ask("GAPS pump 0 99", "after") == "OK 1\n10 20 restart"
   })
 }
+
+test "a failed sensor's sample is recorded as bad, even if its value isn't text" {
+  with_server(() => {
+    expect ask("DEFINE steam analog 0.5 60") == "OK"
+    expect send(["steam 1 10 5 good", "steam 3 30 5 good"]) == "ACK 1 aa"
+    garbage: List<u8> = [0xff, 0xff]
+    reply = write_bytes("controller", concat(["BATCH 2 1\nsteam 2 20 ", garbage, " bad"]), 10s)
+    expect reply.bytes() == "ACK 2 a\n"
+    expect ask("GAPS steam 0 99") == "OK 1\n20 20 bad"
+  })
+}
