@@ -72,3 +72,11 @@ test "a boot of up to 64 bits is read exactly, and a larger one makes each line 
   too_large = i128(u64.max_value()) + 1 + low
   expect parse("BATCH 1 {too_large}\npump 1 10 0 good")?.reports is some([none])
 }
+
+test "the value of a sample that isn't good may be any word at all" (first: u8, others: List<u8>) {
+  (quality, reading) = each(("bad", Reading.bad), ("uncertain", Reading.uncertain))
+  value = concat([[first], others]).map(byte => if byte.is_space() { u8(0xff) } else { byte })
+  sample = Sample { boot: 1, number: 2, time: 3_000_000, reading }
+  expect parse(concat(["BATCH 1 1\nsteam 2 3 ", value, " {quality}"]))?.reports
+    == [Report { signal: "steam", sample }]
+}
