@@ -37,7 +37,7 @@ Each datagram is a batch, which may mix signals, in any order:
 - `id` is any whole number, and comes back in the reply as it was written.
 - `number` is a whole number below 2⁶³, and goes up by one with each sample of that signal.
 - `boot` is a whole number below 2⁶⁴ that has to change whenever the numbering starts again, so it can be random. Late samples go with the boot that they were taken in. A larger boot makes every line malformed.
-- `quality` is `good`, `uncertain` or `bad`. Only a good sample's value is read.
+- `quality` is `good`, `uncertain` or `bad`. Only a good sample's value is read, and another's can be any one word.
 
 Once the batch is on disk, the reply is `ACK id` and a letter for each line: `a` added, `r` a repeat, `c` in conflict with what's recorded for that time, `u` an undefined signal, or `m` malformed. After `RETRY id` or no reply, send the batch again, which is always safe.
 

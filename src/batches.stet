@@ -28,11 +28,11 @@ pub fn parse(datagram: [u8]) -> Batch? {
 fn is_whole_number(word: Str) -> Bool { word.bytes.all(byte => byte.is_digit()) }
 
 fn parse_report(boot: Boot, line: [u8]) -> Report? {
-  [signal, number, time, value, quality] = (try line.utf8()).words().list() else return none
+  [signal, number, time, value, quality] = line.words().list() else return none
 
-  // A failed sensor may report anything at all as its value.
-  reading: Reading = match try Quality.from_name(quality) {
-    :good => :good(try Value.of(try units.parse(value)))
+  // A failed sensor may report any word as its value, even one that isn't text.
+  reading: Reading = match try Quality.from_name(try quality.utf8()) {
+    :good => :good(try Value.of(try units.parse(try value.utf8())))
     :uncertain => :uncertain
     :bad => :bad
   }
@@ -40,11 +40,11 @@ fn parse_report(boot: Boot, line: [u8]) -> Report? {
   sample = Sample {
     boot,
     number: try Number.of(try number.parse_digits(10)),
-    time: try Time.of(try units.parse(time)),
+    time: try Time.of(try units.parse(try time.utf8())),
     reading,
   }
 
-  Report { signal: try Name.of(signal), sample }
+  Report { signal: try Name.of(try signal.utf8()), sample }
 }
 
 // What became of one line of a batch.
