@@ -133,6 +133,11 @@ test "AVERAGE is rounded to the nearest millionth" {
   expect ask(state, "AVERAGE pump 0 6") == ["OK 0.333333 6"]
 }
 
+test "AVERAGE is rounded to the nearest millionth when the period cuts a line" {
+  state = state_with(["steam 1 0 0 good", "steam 2 7 1 good"])
+  expect ask(state, "AVERAGE steam 4 6") == ["OK 0.714286 2"]  // It's 5/7, or 0.7142857.
+}
+
 test "AVERAGE is exact for the largest value over the longest time" {
   value = each("1000000000000", "-1000000000000")
   var state = State()
