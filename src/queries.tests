@@ -150,6 +150,22 @@ test "AVERAGE is exact for the largest value over the longest time" {
   expect ask(state, "AVERAGE flow 0 253402300800") == ["OK {value} 253402300800"]
 }
 
+test "AVERAGE is exact when the period cuts the two longest and steepest lines" {
+  var state = State()
+  state.define("flow", Definition { kind: :analog(0), max_silence: units.max_time })
+  add_lines(edit state, [
+    "flow 1 0 1000000000000 good",
+    "flow 2 126701150400.000001 -1000000000000 good",
+    "flow 3 253402300800 999999999999.999999 good",
+  ])
+  expect ask(state, "AVERAGE flow 0.000001 253402300799.999999")
+    == ["OK -0.000008 253402300799.999998"]
+  expect ask(state, "AVERAGE flow 0.000001 84467433600.000001")
+    == ["OK 333333333333.333323 84467433600"]
+  expect ask(state, "AVERAGE flow 84467433600.000001 253402300799.999997")
+    == ["OK -166666666666.666689 168934867199.999996"]
+}
+
 test "AVERAGE is within the tolerance of the average of the samples themselves" (
   seed: u32,
   from: u8,
@@ -180,8 +196,8 @@ test "AVERAGE is within the tolerance of the average of the samples themselves" 
   words = reply.words().list()
   expect units.parse(words[2]) == covered
   match units.parse(words[1]) {
-    // The edges are rounded down to a millionth, and the average to the nearest.
-    some(value) => expect (F64(value) - area / F64(covered)).abs() <= F64(tolerance) + 1.5
+    // It's rounded to the nearest millionth, and the floats may be a hair off.
+    some(value) => expect (F64(value) - area / F64(covered)).abs() <= F64(tolerance) + 0.501
     none => expect covered == 0
   }
 }
@@ -313,7 +329,7 @@ test "SAVINGS is rejected for a switch, or a tighter tolerance" {
   expect ask(example(), "SAVINGS steam 0 200 0.4") fails Rejection.tighter
 }
 
-// ## Listings, against the model
+// ## Listings and averages, against the model
 
 type PageSize = Int where 1 <= it <= 8
 type Step = Int where 1 <= it <= 9
@@ -452,5 +468,38 @@ test "CURVE lists each step once, over any period and in pages of any size" (
     })
 
     expect rows == curve[period.from..=period.to].chunks(step).map(chunk => copy chunk[0])
+  }
+}
+
+// Adds up each microsecond by the value in the middle of it, as an exact fraction.
+fn expected_average(expected: Model, kind: Kind, period: Period) -> Text {
+  var area = i128(0), divisor = i128(1), covered = 0
+  for line in expected.lines() {
+    for i in 1..line.size {
+      (from, to) = (line[i - 1], line[i])
+      end_value = if kind is :switch { from.value } else { to.value }
+      var sum = 0
+      for time in max(from.time, period.from)..min(to.time, period.to) {
+        sum += from.value * (2 * (to.time - time) - 1) + end_value * (2 * (time - from.time) + 1)
+        covered += 1
+      }
+
+      halves = 2 * (to.time - from.time)
+      common = sum.gcd(halves)
+      area = area * (halves / common) + divisor * (sum / common)
+      divisor *= halves / common
+    }
+  }
+
+  mean = area.div_round(divisor * covered, :half_even) else return "OK none 0"
+  "OK {format(Int(mean))} {format(covered)}"
+}
+
+test "AVERAGE is the exact average of the model's lines, to the nearest millionth" (seed: u32) {
+  kind = each(Kind.analog(0), Kind.analog(4), Kind.switch)
+  both = twins(seed, kind)
+  for period in both.periods {
+    expect report_average(both.history, both.signal, period)
+      == expected_average(both.model, kind, period)
   }
 }
