@@ -1,7 +1,10 @@
 # Notes
 
-## Open question
-- Should a stray sample be able to hold a gap open, against rule 4? Say that samples 1 and 3 are stored, and a clock that's been set back puts sample 4 between them. It's added, and so can't be dropped (rule 5). When sample 2 comes, the line stays broken on both sides of sample 4, and GAPS may call 3 missing. The other choice is to refuse a sample whose number doesn't fit its gap, which loses a real reading. For now, it's added.
+## Open questions
+- **Should stray samples be able to hold a gap open, against rule 4?** Say that samples 1 and 3 are stored, and a clock that's been set back puts sample 4 between them. It's added, and so can't be dropped (rule 5). When sample 2 comes, the line stays broken on both sides of sample 4, and GAPS may call 3 missing. If several strays make a line there, the late samples that it covers are refused, and the curve and its average show the strays in their place. The other choice is to refuse a sample whose number doesn't fit its gap, which loses a real reading. For now, it's added.
+- **Should a backlog that's sent newest first be compressed?** Each late batch of an analog signal can cost a point that's no bend. At one sample of the signal to a batch, nothing is saved: a flat line of 600,000 samples keeps them all, where in order it keeps two. The cure is a second door at each stretch's start, which changes what's stored. For now, controllers have to send their oldest batch first.
+- **Do two samples with the same time always contradict each other?** For now they do, even if their numbers follow on and their values are equal. So a controller that samples twice a second, and gives whole seconds, gets no line at all. And a switch's change is lost if it has the time of a routine repeat. The other choice is to count the second one's number as seen if it agrees, and to let a change replace a repeat.
+- **Should GAPS list all the time that has no line?** It leaves out the time before a signal's first sample, after its last, and between two neighbors of different quality, though CURVE shows all three as `gap`. So a controller that died yesterday has no gaps today. Listing them needs new reasons, which clients would have to learn.
 
 ## Rules that must always hold
 1. Every good sample that the server added lies within its signal's tolerance of the redrawn curve.
@@ -24,8 +27,7 @@
 - A sample counts as a repeat if its time and number both fall in one recorded stretch, and it agrees with the curve there. The original may be gone, so the two aren't compared.
 - A sample at a time that no stretch covers is always added, whatever its number, and however far that is from the server's clock.
 - A batch's samples count as arriving in order of time, and those with the same time in the order of their lines. So if a clock is set back within one batch, only ties are refused, and the line breaks around the rest.
-- GAPS doesn't list the time before a signal's first sample or after its last, or between two neighbors of different quality. CURVE shows all three as `gap`.
-- A redrawn value is rounded down to a millionth, and an average to the nearest.
+- A redrawn value is rounded down to a millionth, and an average of the exact lines to the nearest.
 - There can be 100,000 signals, and neither they nor their history is ever removed.
 - A datagram without a header gets no reply, and no reply is longer than its datagram.
-- An engineer's connection is closed after a line of over 1,024 bytes, or ten idle minutes.
+- An engineer's connection is closed after a line of over 1,024 bytes, a line that takes over 30 seconds to arrive, or ten idle minutes.

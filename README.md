@@ -44,7 +44,9 @@ Once the batch is on disk, the reply is `ACK id` and a letter for each line: `a`
 **The first of two contradictory samples stays, and the other is lost.** It's answered with `c`, and sending it again doesn't help. That can cost real readings:
 
 - **If a controller's clock is set back,** every sample whose time is already covered is lost, a switch's changes included, until the clock passes what's recorded. So an hour back loses up to an hour of readings. Any that fall in an old gap, or before the first sample, are added at the time they carry, among the older history.
-- **If a switch changes twice at one time,** the change that arrives second is lost. Its number then counts as missing, so the curve has a gap up to the neighboring sample, and averages leave that time out. Give the two changes times that are at least a microsecond apart.
+- **If a switch changes twice at one time,** the change that arrives second is lost. So is the second of any two samples of a signal that have one time, even if their values are equal. Its number then counts as missing, so the curve has a gap up to the neighboring sample, and averages leave that time out. Give a signal's samples times that are at least a microsecond apart.
+
+**Send a backlog oldest first.** Otherwise each batch can cost an analog signal an extra point, so small batches are hardly compressed.
 
 ### Engineers
 
@@ -54,7 +56,7 @@ Once the batch is on disk, the reply is `ACK id` and a letter for each line: `a`
 | `SIGNALS [from]` | A listing of the definitions, by name. |
 | `POINTS name from to` | A listing of the kept points, as `time value start` or, if a line leads to it, `time value joined`. Where a line crosses `from` or `to`, the point beyond is included. |
 | `CURVE name from to step` | A listing of `time value` every `step` seconds. Where there's no line, the value is `gap`, `uncertain` or `bad`. |
-| `GAPS name from to` | A listing of `from to reason`, where the reason is `missing first last`, `restart`, `silence`, `uncertain` or `bad`. |
+| `GAPS name from to` | A listing of `from to reason`, where the reason is `missing first last`, `restart`, `silence`, `uncertain` or `bad`. It stops at the signal's last sample, so it doesn't show that a controller has gone quiet. |
 | `AVERAGE name from to` | `OK value seconds`: the curve's time-weighted average, and how much of the period had a line. It's `OK none 0` if none did. |
 | `SAVINGS name from to tolerance` | `OK kept n safe n estimate n`: the points kept now, those left if they were thinned with every sample still within that tolerance, and a guess at how many it would have kept from the start. |
 

@@ -146,6 +146,10 @@ test "a repair keeps the point where the line had resumed, unless it was a lone 
   expect kept_of_flat_line([1, 6, 7, 4, 5, 2, 3]) == [1, 4, 6, 7]
 }
 
+test "an analog signal's samples are all kept if they arrive newest first" {
+  expect kept_of_flat_line([6, 5, 4, 3, 2, 1]) == [1, 2, 3, 4, 5, 6]
+}
+
 // This includes each door, which no query shows.
 fn rows_of(history: History) -> (List<(Key, Stretch)>, List<(Key, Value)>) {
   (history.stretches.all().to_list(), history.points.all().to_list())

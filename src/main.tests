@@ -235,6 +235,13 @@ test "an engineer's connection is closed after a line of over 1,024 bytes, or te
   })
 }
 
+test "an engineer's connection is closed if a line takes over 30 seconds to arrive" {
+  with_server(() => {
+    expect not write_bytes("engineer", "SIG", 25s).is_closed()
+    expect write_bytes("engineer", "NALS", 10s).is_closed()
+  })
+}
+
 test "a stray sample inside a gap keeps late samples from closing it" {
   with_server(() => {
     expect ask("DEFINE steam analog 0.5 60") == "OK"
@@ -275,5 +282,29 @@ test "a failed sensor's sample is recorded as bad, even if its value isn't text"
     reply = write_bytes("controller", concat(["BATCH 2 1\nsteam 2 20 ", garbage, " bad"]), 10s)
     expect reply.bytes() == "ACK 2 a\n"
     expect ask("GAPS steam 0 99") == "OK 1\n20 20 bad"
+  })
+}
+
+test "stray samples that cover a gap shut out the late ones that belong there" {
+  with_server(() => {
+    expect ask("DEFINE steam analog 0.5 60") == "OK"
+    expect send(["steam 1 10 5 good", "steam 5 50 5 good"]) == "ACK 1 aa"
+    expect send(["steam 6 15 9 good", "steam 7 45 9 good"]) == "ACK 1 aa"
+    expect send(["steam 2 20 5 good", "steam 3 30 5 good", "steam 4 40 5 good"]) == "ACK 1 ccc"
+    expect ask("AVERAGE steam 0 99") == "OK 9 30"
+  })
+}
+
+test "of two samples with one time, the second is refused even if it agrees or is a change" {
+  with_server(() => {
+    expect ask("DEFINE steam analog 0.5 60") == "OK"
+    ties = ["steam 1 10 5 good", "steam 2 10 5 good", "steam 3 11 5 good", "steam 4 11 5 good"]
+    expect send(ties) == "ACK 1 acac"
+    expect ask("AVERAGE steam 0 99") == "OK none 0"
+
+    expect ask("DEFINE pump switch 60") == "OK"
+    lines = ["pump 1 10 0 good", "pump 2 20 0 good", "pump 3 20 1 good", "pump 4 30 1 good"]
+    expect send(lines) == "ACK 1 aaca"
+    expect ask("POINTS pump 0 99") == "OK 3\n10 0 start\n20 0 joined\n30 1 start"
   })
 }
