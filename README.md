@@ -79,10 +79,10 @@ The numbers are those of the rules in NOTES.md.
 
 **Proved of every change that the server saves** (src/state.stet): it leaves the history as those proofs need it, loses no sample that was added, and neither redefines nor removes a signal (1, 11).
 
-These proofs trust the store's tables to do what they claim. They start from an empty folder, and nothing checks that the rows in an existing one fit together. They stop at the value that's looked up for one time, so the replies that are made from the history are only tested.
+These proofs trust the store's tables to do what they claim. They start from an empty folder, and nothing checks that the rows in an existing one fit together. They begin where a sample is handed to the history, and stop at the value that's looked up for one time. So that each sample in a datagram gets that far, and that each reply is made correctly, are only tested.
 
 **Also proved:**
-- A line's verdict is "added" only if its sample is then in the history, and a batch is acknowledged only after the store has reported its change saved (5, src/intake.stet). That each reply has its own batch's id and letters is only tested.
+- The code that records a batch calls a sample added only if it's then in the history, and a batch is acknowledged only after the store has reported a change saved (5, src/intake.stet). It's only tested that this change records every batch, that `r` and `c` are the history's own answers, and that each reply has its own batch's id and letters.
 - For any unbroken series of good samples, the points that the compressor keeps are real samples, and redraw every other one within the tolerance (src/series.stet). SAVINGS thins with that compressor.
 - The tolerance that's worked out for SAVINGS's `estimate` is exactly √(asked² − own²), rounded down to a millionth, and is 0 at the signal's own (8, src/thinning.stet). The counting is only tested.
 - No datagram or request can make a parser panic.
@@ -90,14 +90,14 @@ These proofs trust the store's tables to do what they claim. They start from an 
 **Only tested:**
 - That no more points are kept than need be (6), and which ones a repair keeps. Generated samples are lost, repeated, delayed and contradicted, and after each one the history is compared with a model that remembers them all (src/model.tests).
 - Against that model too: an analog curve's values between its samples, and whether any other sample at a covered time is a repeat or a conflict (10).
-- POINTS, GAPS and CURVE, against the model, over generated periods and in small pages. AVERAGE is compared with the samples' own average.
+- POINTS, GAPS, CURVE and AVERAGE, against the model, over generated periods and in small pages. AVERAGE is also compared with the samples' own average.
 - That acknowledged samples survive crashes, power failures and full disks (5). test/plant.py also kills the built server, and checks every sample against its replies.
 - SAVINGS's counts, against a slow compressor, on generated signals and periods: thinning to `safe` leaves every good sample within the tolerance asked for, `estimate` equals `safe` at the signal's own, and neither crosses a gap or bad quality (7, 8, 9).
 - What the parsers read, and a connection's limits.
 
 **Checked at run time** as well as proved: a signal is never redefined or removed.
 
-On one core, it took over 100,000 samples a second in large batches. With ten million points stored it used 120 MB of memory, and averaged them all in under two seconds.
+On one core, it took over 100,000 samples a second in large batches. With ten million points stored it used 120 MB of memory, and averaged them all in about two seconds.
 
 ## The code
 
