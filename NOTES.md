@@ -1,22 +1,20 @@
 # Notes
 
 ## Open questions
-- **Should stray samples be able to hold a gap open, against rule 4?** Say that samples 1 and 3 are stored, and a clock that's been set back puts sample 4 between them. It's added, and so can't be dropped (rule 5). When sample 2 comes, the line stays broken on both sides of sample 4, and GAPS may call 3 missing. If several strays make a line there, the late samples that it covers are refused, and the curve and its average show the strays in their place. The other choice is to refuse a sample whose number doesn't fit its gap, which loses a real reading. For now, it's added.
 - **Should a backlog that's sent newest first be compressed?** Each late batch of an analog signal can cost a point that's no bend. At one sample of the signal to a batch, nothing is saved: a flat line of 600,000 samples keeps them all, where in order it keeps two. The cure is a second door at each stretch's start, which changes what's stored. For now, controllers have to send their oldest batch first.
-- **Do two samples with the same time always contradict each other?** For now they do, even if their numbers follow on and their values are equal. So a controller that samples twice a second, and gives whole seconds, gets no line at all. And a switch's change is lost if it has the time of a routine repeat. The other choice is to count the second one's number as seen if it agrees, and to let a change replace a repeat.
 - **Should GAPS list all the time that has no line?** It leaves out the time before a signal's first sample, after its last, and between two neighbors of different quality, though CURVE shows all three as `gap`. So a controller that died yesterday has no gaps today. Listing them needs new reasons, which clients would have to learn.
 
 ## Rules that must always hold
 1. Every good sample that the server added lies within its signal's tolerance of the redrawn curve.
 2. No line is drawn across a gap or a stretch of bad quality, and no average counts that time. A gap is a missing number, a controller's restart, or a silence longer than the signal's own limit.
 3. Every change of a switch is kept, with its exact time, unless rule 10 refuses it.
-4. Late samples close the gap that they belong in, whatever order they come in, and sending one twice changes nothing.
+4. Late samples close the gap that they belong in, whatever order they come in, and sending one twice changes nothing. The limit is a stray sample from a clock that's been set back: it's added, and may hold open the gap that it falls in. Strays that form a line shut out the late samples under it.
 5. A sample that was acknowledged as added is never lost, even if the power fails.
 6. While samples come in order, a point inside a line is kept only if a straight line past it would stray too far.
 7. Thinning to SAVINGS's `safe` count would leave every good sample within the tolerance asked for.
 8. At a signal's own tolerance, `estimate` equals `safe`, over any period.
 9. Neither of those counts draws a line across a gap or bad quality.
-10. Of two samples that contradict each other, the first to arrive stays, and the other is refused.
+10. Of two samples that contradict each other, the first to arrive stays, and the other is refused. A signal has one sample at each time, so a second with the same time is refused unless it's a repeat, even if its value agrees or is a switch's change.
 11. A signal's definition never changes.
 
 ## Other rules
@@ -25,7 +23,7 @@
 - When a gap in an analog signal closes, the point where the line had resumed stays even if it's no bend, unless it was a lone sample. The samples after it are gone, and were measured against it. So late samples compress best when their batches come oldest first.
 - A switch may have any values, such as 0, 1 and 2. With 0 and 1, its average is the share of the time that it was on.
 - A sample counts as a repeat if its time and number both fall in one recorded stretch, and it agrees with the curve there. The original may be gone, so the two aren't compared.
-- A sample at a time that no stretch covers is always added, whatever its number, and however far that is from the server's clock.
+- A sample at a time that no stretch covers is always added, whatever its number. Times aren't checked against the server's clock.
 - A batch's samples count as arriving in order of time, and those with the same time in the order of their lines. So if a clock is set back within one batch, only ties are refused, and the line breaks around the rest.
 - A redrawn value is rounded down to a millionth, and an average of the exact lines to the nearest.
 - There can be 100,000 signals, and neither they nor their history is ever removed.

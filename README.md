@@ -44,6 +44,8 @@ Once the batch is on disk, the reply is `ACK id` and a letter for each line: `a`
 **The first of two contradictory samples stays, and the other is lost.** It's answered with `c`, and sending it again doesn't help. That can cost real readings:
 
 - **If a controller's clock is set back,** every sample whose time is already covered is lost, a switch's changes included, until the clock passes what's recorded. So an hour back loses up to an hour of readings. Any that fall in an old gap, or before the first sample, are added at the time they carry, among the older history.
+- **Such a stray sample may hold a gap open,** even after the late samples that belong there have come. Strays that form a line shut out the late samples under it, and the curve and its average show the strays in their place.
+- **Samples that are dated in the future shut out the real ones** for the time that they cover, and there's no undo. Times aren't checked against the server's clock.
 - **If a switch changes twice at one time,** the change that arrives second is lost. So is the second of any two samples of a signal that have one time, even if their values are equal. Its number then counts as missing, so the curve has a gap up to the neighboring sample, and averages leave that time out. Give a signal's samples times that are at least a microsecond apart.
 
 **Send a backlog oldest first.** Otherwise each batch can cost an analog signal an extra point, so small batches are hardly compressed.

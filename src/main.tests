@@ -295,6 +295,16 @@ test "stray samples that cover a gap shut out the late ones that belong there" {
   })
 }
 
+test "samples dated in the future shut out the real ones for the time that they cover" {
+  with_server(() => {
+    expect ask("DEFINE steam analog 0.5 60") == "OK"
+    expect send_datagram("BATCH 1 2\nsteam 1 9000000000 9 good\nsteam 2 9000000060 9 good")
+      == "ACK 1 aa"
+    real = ["steam 1 8999999990 5 good", "steam 2 9000000030 5 good", "steam 3 9000000070 5 good"]
+    expect send(real) == "ACK 1 aca"
+  })
+}
+
 test "of two samples with one time, the second is refused even if it agrees or is a change" {
   with_server(() => {
     expect ask("DEFINE steam analog 0.5 60") == "OK"
