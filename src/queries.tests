@@ -112,6 +112,34 @@ test "GAPS lists only what reaches into the period" {
   expect ask(example(), "GAPS steam {each("0 50", "80 89", "101 200")}") == ["OK 0"]
 }
 
+test "GAPS lists the time before the first sample, after the last, and between two qualities" {
+  state = state_with([
+    "steam 1 10 1 good", "steam 2 20 1 good", "steam 3 30 1 bad", "steam 4 40 1 good",
+    "steam 5 50 1 good",
+  ])
+  expect ask(state, "GAPS steam 100 1000") == ["OK 1", "50 1000 unrecorded"]
+  expect ask(state, "GAPS steam 0 1000") == [
+    "OK 5", "0 10 unrecorded", "20 30 quality", "30 30 bad", "30 40 quality", "50 1000 unrecorded",
+  ]
+  expect ask(state, "GAPS steam 21 29") == ["OK 1", "20 30 quality"]
+  expect ask(state, "GAPS steam 0 5") == ["OK 1", "0 10 unrecorded"]
+  expect ask(state, "GAPS steam {each("10 20", "40 50")}") == ["OK 0"]
+}
+
+test "GAPS lists all of a period for a signal with no samples" {
+  expect ask(state_with([]), "GAPS pump 5 9") == ["OK 1", "5 9 unrecorded"]
+  expect ask(state_with([]), "GAPS pump 5 5") == ["OK 1", "5 5 unrecorded"]
+}
+
+test "GAPS gives quality as the reason only where there's no other" {
+  var state = state_with(["pump 1 10 1 good", "pump 3 30 1 uncertain", "pump 4 40 1 bad"])
+  expect ask(state, "GAPS pump 10 40")
+    == ["OK 4", "10 30 missing 2 2", "30 30 uncertain", "30 40 quality", "40 40 bad"]
+  add_lines(edit state, ["pump 2 20 1 good"])
+  expect ask(state, "GAPS pump 10 40")
+    == ["OK 4", "20 30 quality", "30 30 uncertain", "30 40 quality", "40 40 bad"]
+}
+
 test "a gap shrinks as late samples arrive, and goes once they all have" {
   var state = example()
   add_lines(edit state, ["steam 7 70 2 good"])
