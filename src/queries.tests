@@ -477,6 +477,32 @@ test "GAPS lists each break once, over any period and in pages of any size" (
   }
 }
 
+fn time_in(row: Str, column: Int) -> Int {
+  units.parse(row.words().list()[column]) else panic("it's a time")
+}
+
+// This compares one reply with another, so it shares no mistake with the model.
+test "GAPS has a row for each time at which CURVE shows no value, and no value inside a row" (
+  seed: u32,
+  size: PageSize,
+) {
+  both = twins(seed, each(Kind.analog(4), Kind.switch))
+  whole = Period { from: 0, to: both.periods[0].to + 2 }
+  curve = list_curve(both.history, both.signal, whole, 1, Page { size: default_page_size })
+  has_value = curve.lines()[1..].map(row => units.parse(row.words().list()[1]) is not none)
+  for period in both.periods {
+    rows = all_pages(period, size, (rest, page) => list_gaps(both.history, both.signal, rest, page))
+    spans = rows.map(row => (time_in(row, 0), time_in(row, 1)))
+    for time in period.from..=period.to {
+      expect has_value[time] or spans.any(((from, to)) => from <= time <= to)
+    }
+
+    for (from, to) in spans {
+      expect every time in from + 1..to { not has_value[time] }
+    }
+  }
+}
+
 test "CURVE lists each step once, over any period and in pages of any size" (
   seed: u32,
   size: PageSize,
