@@ -2,7 +2,6 @@
 
 ## Open questions
 - **Should a backlog that's sent newest first be compressed?** Each late batch of an analog signal can cost a point that's no bend. At one sample of the signal to a batch, nothing is saved: a flat line of 600,000 samples keeps them all, where in order it keeps two. The cure is a second door at each stretch's start, which changes what's stored. For now, controllers have to send their oldest batch first.
-- **Should GAPS list all the time that has no line?** It leaves out the time before a signal's first sample, after its last, and between two neighbors of different quality, though CURVE shows all three as `gap`. So a controller that died yesterday has no gaps today. Listing them needs new reasons, which clients would have to learn.
 
 ## Rules that must always hold
 1. Every good sample that the server added lies within its signal's tolerance of the redrawn curve.
@@ -16,6 +15,7 @@
 9. Neither of those counts draws a line across a gap or bad quality.
 10. Of two samples that contradict each other, the first to arrive stays, and the other is refused. A signal has one sample at each time, so a second with the same time is refused unless it's a repeat, even if its value agrees or is a switch's change.
 11. A signal's definition never changes.
+12. Every time in a period at which CURVE shows no value lies in a row of GAPS, ends included, and no time strictly inside a row has a value.
 
 ## Other rules
 - There's no sign-in. Whoever can reach the ports can send samples, define signals and read curves.

@@ -15,7 +15,7 @@ There's no sign-in, so listen only on a network that you trust. Then, in bash:
 
     ask 'DEFINE steam analog 0.5 60'  # OK
     send $'BATCH 1 1\nsteam 1 10 1 good\nsteam 2 20 2.2 good\nsteam 5 50 2 good'  # ACK 1 aaa
-    ask 'GAPS steam 0 99'             # OK 1 / 20 50 missing 3 4
+    ask 'GAPS steam 0 99'             # OK 3 / 0 10 unrecorded / 20 50 missing 3 4 / 50 99 unrecorded
     send $'BATCH 2 1\nsteam 3 30 2.9 good\nsteam 4 40 4 good'  # ACK 2 aa
     ask 'POINTS steam 0 99'           # OK 3 / 10 1 start / 40 4 joined / 50 2 joined
     ask 'CURVE steam 25 65 20'        # OK 3 / 25 2.5 / 45 3 / 65 gap
@@ -58,9 +58,18 @@ Once the batch is on disk, the reply is `ACK id` and a letter for each line: `a`
 | `SIGNALS [from]` | A listing of the definitions, by name. |
 | `POINTS name from to` | A listing of the kept points, as `time value start` or, if a line leads to it, `time value joined`. Where a line crosses `from` or `to`, the point beyond is included. |
 | `CURVE name from to step` | A listing of `time value` every `step` seconds. Where there's no line, the value is `gap`, `uncertain` or `bad`. |
-| `GAPS name from to` | A listing of `from to reason`, where the reason is `missing first last`, `restart`, `silence`, `uncertain` or `bad`. It stops at the signal's last sample, so it doesn't show that a controller has gone quiet. |
+| `GAPS name from to` | A listing of all the time that has no line, as `from to reason`, in order of time. |
 | `AVERAGE name from to` | `OK value seconds`: the curve's time-weighted average, and how much of the period had a line. It's `OK none 0` if none did. |
 | `SAVINGS name from to tolerance` | `OK kept n safe n estimate n`: the points kept now, those left if they were thinned with every sample still within that tolerance, and a guess at how many it would have kept from the start. |
+
+GAPS gives these reasons:
+
+| Reason | From and to |
+|-|-|
+| `missing first last`, `restart`, `silence` | The samples on either side of a gap. It's listed if the period includes any time strictly between them. |
+| `quality` | The same, for two neighbors that differ in quality and have no other gap between them. |
+| `uncertain`, `bad` | The first and last of a series of such samples. |
+| `unrecorded` | The period's start and the signal's first sample, or its last sample and the period's end, so a controller that has gone quiet shows here. With no samples, it's the whole period. The server's clock plays no part. |
 
 The dropped samples are gone, so SAVINGS compresses the kept points again, and never draws a line across a gap or bad quality. If "asked" is the tolerance in the request and "own" is the signal's, `safe` thins them by asked − own, and `estimate` by √(asked² − own²), rounded down to a millionth. So at the signal's own tolerance the two are equal. **Only `safe` is a promise.** `estimate` can miss either way, and on a steady noisy signal by a factor of two or more.
 
@@ -92,7 +101,7 @@ These proofs trust the store's tables to do what they claim. They start from an 
 **Only tested:**
 - That no more points are kept than need be (6), and which ones a repair keeps. Generated samples are lost, repeated, delayed and contradicted, and after each one the history is compared with a model that remembers them all (src/model.tests).
 - Against that model too: an analog curve's values between its samples, and whether any other sample at a covered time is a repeat or a conflict (10).
-- POINTS, GAPS, CURVE and AVERAGE, against the model, over generated periods and in small pages. AVERAGE is also compared with the samples' own average.
+- POINTS, GAPS, CURVE and AVERAGE, against the model, over generated periods and in small pages. AVERAGE is also compared with the samples' own average, and GAPS with CURVE (12).
 - That acknowledged samples survive crashes, power failures and full disks (5). test/plant.py also kills the built server, and checks every sample against its replies.
 - SAVINGS's counts, against a slow compressor, on generated signals and periods: thinning to `safe` leaves every good sample within the tolerance asked for, `estimate` equals `safe` at the signal's own, and neither crosses a gap or bad quality (7, 8, 9).
 - What the parsers read, and a connection's limits.

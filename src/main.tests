@@ -172,7 +172,8 @@ test "a clock that's set back loses its samples, except at times that nothing co
     expect send(set_back) == "ACK 1 acca"
     expect send(set_back) == "ACK 1 rccr"
     expect ask("POINTS steam 0 99") == "OK 4\n15 9 start\n20 5 start\n40 5 joined\n45 5 start"
-    expect ask("GAPS steam 0 99") == "OK 2\n15 20 restart\n40 45 missing 4 6"
+    expect ask("GAPS steam 0 99")
+      == "OK 4\n0 15 unrecorded\n15 20 restart\n40 45 missing 4 6\n45 99 unrecorded"
   })
 }
 
@@ -183,7 +184,7 @@ test "of a switch's two changes at one time, the second is refused and leaves a 
     expect send(lines) == "ACK 1 aaca"
     expect send(lines) == "ACK 1 rrcr"
     expect ask("CURVE pump 15 30 5") == "OK 4\n15 0\n20 1\n25 gap\n30 0"
-    expect ask("GAPS pump 0 99") == "OK 1\n20 30 missing 3 3"
+    expect ask("GAPS pump 0 99") == "OK 3\n0 10 unrecorded\n20 30 missing 3 3\n30 99 unrecorded"
   })
 }
 
@@ -248,7 +249,8 @@ test "a stray sample inside a gap keeps late samples from closing it" {
     expect send(["steam 1 10 5 good", "steam 3 30 5 good"]) == "ACK 1 aa"
     expect send(["steam 4 25 9 good"]) == "ACK 1 a"
     expect send(["steam 2 20 5 good"]) == "ACK 1 a"
-    expect ask("GAPS steam 0 99") == "OK 2\n20 25 missing 3 3\n25 30 restart"
+    expect ask("GAPS steam 0 99")
+      == "OK 4\n0 10 unrecorded\n20 25 missing 3 3\n25 30 restart\n30 99 unrecorded"
   })
 }
 
@@ -270,7 +272,8 @@ test "a controller may pick its boot and its batches' ids from all of 64 bits" {
     power_loss()
     start([])
     expect send_datagram("BATCH 3 18446744073709551614\npump 3 30 0 good", "again") == "ACK 3 a"
-    expect ask("GAPS pump 0 99", "after") == "OK 1\n10 20 restart"
+    expect ask("GAPS pump 0 99", "after")
+      == "OK 3\n0 10 unrecorded\n10 20 restart\n30 99 unrecorded"
   })
 }
 
@@ -281,7 +284,8 @@ test "a failed sensor's sample is recorded as bad, even if its value isn't text"
     garbage: List<u8> = [0xff, 0xff]
     reply = write_bytes("controller", concat(["BATCH 2 1\nsteam 2 20 ", garbage, " bad"]), 10s)
     expect reply.bytes() == "ACK 2 a\n"
-    expect ask("GAPS steam 0 99") == "OK 1\n20 20 bad"
+    expect ask("GAPS steam 0 99")
+      == "OK 5\n0 10 unrecorded\n10 20 quality\n20 20 bad\n20 30 quality\n30 99 unrecorded"
   })
 }
 

@@ -8,7 +8,7 @@ import ./segment { Point }
 import ./signals { Signal }
 import ./state { State }
 import ./thinning { Thinning, estimate_tolerance }
-import ./units { Interval, Period, Tolerance, format }
+import ./units { Interval, Period, Time, Tolerance, format }
 
 pub const default_page_size = 10_000
 
@@ -107,11 +107,14 @@ fn list_gaps(history: History, signal: Signal, period: Period, take page: Page) 
   var previous: Sample? = none, next: Text? = none
   history.visit_stretches(signal, period, stretch => {
     (first, last) = (stretch.first, stretch.last)
-    if previous is some(earlier)
-        and gap_between(earlier, first, signal.definition.max_silence) is some(gap) {
-      page.rows.push("{format(earlier.time)} {format(first.time)} {describe(gap)}")
+    if previous is some(earlier) {
+      gap = gap_between(earlier, first, signal.definition.max_silence)
+      page.rows.push(gap_row(earlier.time, first.time, describe(gap)))
+    } else if period.from < first.time {
+      page.rows.push(gap_row(period.from, first.time, "unrecorded"))
     }
 
+    previous = last
     if first.time > period.to { return :stop }
     if page.is_full() {
       next = format(first.time)
@@ -119,21 +122,32 @@ fn list_gaps(history: History, signal: Signal, period: Period, take page: Page) 
     }
 
     if last.quality() != :good and last.time >= period.from {
-      page.rows.push("{format(first.time)} {format(last.time)} {last.quality().name}")
+      page.rows.push(gap_row(first.time, last.time, last.quality().name))
     }
 
-    previous = last
     :go_on
   })
 
-  page.reply(next)
+  if next is not none { return page.reply(next) }
+  match previous {
+    some(last) => if last.time < period.to {
+      page.rows.push(gap_row(last.time, period.to, "unrecorded"))
+    }
+    none => page.rows.push(gap_row(period.from, period.to, "unrecorded"))
+  }
+
+  page.reply()
 }
 
-fn describe(gap: Gap) -> Text {
+fn gap_row(from: Time, to: Time, reason: Str) -> Text { "{format(from)} {format(to)} {reason}" }
+
+// Why a line breaks between two stretches. With no gap, only their quality can keep them apart.
+fn describe(gap: Gap?) -> Text {
   match gap {
-    :missing(first, last) => "missing {first} {last}"
-    :restart => "restart"
-    :silence => "silence"
+    some(:missing(first, last)) => "missing {first} {last}"
+    some(:restart) => "restart"
+    some(:silence) => "silence"
+    none => "quality"
   }
 }
 

@@ -102,14 +102,18 @@ test "GAPS says why each line breaks, and its pages have each row once" {
   }
 
   expect rows == [
-    "50 80 missing 6 7", "90 100 bad", "120 181 silence", "181 190 restart", "190 190 uncertain",
+    "0 10 unrecorded", "50 80 missing 6 7", "80 90 quality", "90 100 bad", "100 110 quality",
+    "120 181 silence", "181 190 restart", "190 190 uncertain", "190 200 unrecorded",
   ]
 }
 
 test "GAPS lists only what reaches into the period" {
   expect ask(example(), "GAPS steam 60 61") == ["OK 1", "50 80 missing 6 7"]
   expect ask(example(), "GAPS steam 95 96") == ["OK 1", "90 100 bad"]
-  expect ask(example(), "GAPS steam {each("0 50", "80 89", "101 200")}") == ["OK 0"]
+  expect ask(example(), "GAPS steam 0 50") == ["OK 1", "0 10 unrecorded"]
+  expect ask(example(), "GAPS steam 80 89") == ["OK 1", "80 90 quality"]
+  expect ask(example(), "GAPS steam 101 200") == ["OK 2", "100 110 quality", "120 200 unrecorded"]
+  expect ask(example(), "GAPS steam {each("10 50", "80 80", "110 120")}") == ["OK 0"]
 }
 
 test "GAPS lists the time before the first sample, after the last, and between two qualities" {
@@ -143,9 +147,9 @@ test "GAPS gives quality as the reason only where there's no other" {
 test "a gap shrinks as late samples arrive, and goes once they all have" {
   var state = example()
   add_lines(edit state, ["steam 7 70 2 good"])
-  expect ask(state, "GAPS steam 0 80") == ["OK 1", "50 70 missing 6 6"]
+  expect ask(state, "GAPS steam 0 80") == ["OK 2", "0 10 unrecorded", "50 70 missing 6 6"]
   add_lines(edit state, ["steam 6 60 4 good"])
-  expect ask(state, "GAPS steam 0 80") == ["OK 0"]
+  expect ask(state, "GAPS steam 0 80") == ["OK 1", "0 10 unrecorded"]
 }
 
 test "AVERAGE weighs by time, and counts only the time that a line covers" {
@@ -437,7 +441,10 @@ test "POINTS lists each point once, over any period and in pages of any size" (
 }
 
 fn expected_reason(earlier: Sample, later: Sample) -> Text? {
-  if plant.are_neighbors(earlier, later) { return none }
+  if plant.are_neighbors(earlier, later) {
+    return if earlier.quality() != later.quality() { "quality" } else { none }
+  }
+
   skipped = later.number - earlier.number - 1
   if earlier.boot != later.boot or skipped < 0 { return "restart" }
   if skipped == 0 { "silence" } else { "missing {earlier.number + 1} {earlier.number + skipped}" }
@@ -446,7 +453,11 @@ fn expected_reason(earlier: Sample, later: Sample) -> Text? {
 // A gap doesn't include the samples at its ends, and a spell of bad quality does.
 fn expected_gaps(expected: Model, period: Period) -> List<Text> {
   var rows = List<Text>(), previous: Sample? = none
-  for stretch in expected.stretches() {
+  stretches = expected.stretches()
+  (from, to) = (format(period.from), format(period.to))
+  oldest = stretches.first()?.first() else return ["{from} {to} unrecorded"]
+  if period.from < oldest.time { rows.push("{from} {format(oldest.time)} unrecorded") }
+  for stretch in stretches {
     (first, last) = (stretch[0], stretch[stretch.size - 1])
     if previous is some(earlier)
         and earlier.time < period.to
@@ -461,6 +472,10 @@ fn expected_gaps(expected: Model, period: Period) -> List<Text> {
     }
 
     previous = last
+  }
+
+  if previous is some(newest) and newest.time < period.to {
+    rows.push("{format(newest.time)} {to} unrecorded")
   }
 
   rows
