@@ -141,6 +141,18 @@ test "a dropped sample still holds the door after a power failure" {
   })
 }
 
+test "a backlog that comes newest first is compressed across a power failure" {
+  with_server(() => {
+    expect ask("DEFINE flat analog 0.5 60", "before") == "OK"
+    for n in reverse 501..=1000 { expect send(["flat {n} {n} 5 good"]) == "ACK 1 a" }
+    power_loss()
+    start([])
+    for n in reverse 1..=500 { expect send(["flat {n} {n} 5 good"]) == "ACK 1 a" }
+    expect ask("POINTS flat 0 9999") == "OK 2\n1 5 start\n1000 5 joined"
+    expect ask("AVERAGE flat 0 9999") == "OK 5 999"
+  })
+}
+
 test "a definition that can't be saved isn't listed" {
   with_server(() => {
     set_disk_fault(:full)
