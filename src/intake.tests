@@ -1,6 +1,9 @@
+import random
 import ./queries
 import ./requests
-import ./units
+import ./segment { Point }
+import ./slow
+import ./units { format }
 
 fn state_with(definition: Str) -> State {
   :define(name, defined) = requests.parse("DEFINE {definition}") else panic("it's a definition")
@@ -73,4 +76,80 @@ test "a line that's stretched at both ends stays near the samples in its middle"
   send(edit state, ["both 2 20 -0.2 good"])
   send(edit state, ["both 6 60 -0.2 good"])
   expect -100_000 <= drawn_at(state, "both", 40) <= 1_900_000
+}
+
+// ## Backlogs of any size, in batches of any size
+
+type SmallTolerance = Int where 0 <= it <= 12
+type Slope = Int where -5 <= it <= 5
+
+// A controller comes back after an outage. It sends its backlog newest first and its live samples
+// oldest first, in the same batches or in their own. A batch lists its lines in any order, and may
+// repeat some, or those of the batch before.
+fn catch_up(edit rng: random.Rng, edit state: State, backlog: [Text], live: [Text]) {
+  var unsent = backlog.size, sent_live = 0
+  largest = 1 + rng.below(20)
+  while unsent > 0 or sent_live < live.size {
+    start = max(unsent - rng.below(largest + 1), 0)
+    end = min(sent_live + rng.below(3), live.size)
+    var lines = copy backlog[start..min(unsent + rng.below(2), backlog.size)]
+    lines.extend(live[sent_live..end])
+    if rng.choice(lines) is some(line) and rng.below(3) == 0 { lines.push(line) }
+    rng.shuffle(edit lines)
+
+    batch = batches.parse("BATCH 1 1\n{lines.join("\n")}") else panic("it has a header")
+    verdicts = record(edit state, batch.reports)
+    expect verdicts.count(verdict => verdict is :read(:added)) == unsent - start + end - sent_live
+    expect verdicts.all(verdict => verdict is :read(:added | :repeated))
+    (unsent, sent_live) = (start, end)
+  }
+}
+
+test "on a straight line, a backlog that comes newest first costs at most two more points" (
+  seed: u32,
+  tolerance: SmallTolerance,
+  slope: Slope,
+) {
+  var rng = random.new(seed), time = 0, quality = "good"
+  has_breaks = each(false, true)
+  (before, missed, live) = (rng.below(10), rng.below(100), rng.below(30))
+  var lines = List<Text>()
+  for number in 0..before + missed + live {
+    time += 1 + rng.below(if has_breaks { 63 } else { 60 })
+    if has_breaks and rng.below(8) == 0 { quality = ["good", "good", "bad"][rng.below(3)] }
+    lines.push("ramp {number} {time} {slope * time} {quality}")
+  }
+
+  var in_order = state_with("ramp analog {tolerance} 60")
+  var backward = copy in_order
+  send(edit in_order, lines)
+  send(edit backward, lines[..before])
+  catch_up(edit rng, edit backward, lines[before..before + missed], lines[before + missed..])
+
+  expect ask(backward, "POINTS ramp 0 99999").size <= ask(in_order, "POINTS ramp 0 99999").size + 2
+  expect ask(backward, "GAPS ramp 0 99999") == ask(in_order, "GAPS ramp 0 99999")
+}
+
+test "whatever its batches, a backlog keeps only the bends that are met from its newest sample" (
+  seed: u32,
+  tolerance: SmallTolerance,
+) {
+  var rng = random.new(seed), samples = List<Point>(), time = 0, value = 0
+  for _ in 0..=rng.below(100) {
+    time += 1 + rng.below(5)
+    value += rng.below(13) - 6
+    samples.push(Point { time, value })
+  }
+
+  lines = List.filled_by(samples.size, i => {
+    "flow {i} {format(samples[i].time)} {format(samples[i].value)} good"
+  })
+
+  var state = state_with("flow analog {format(tolerance)} 60")
+  send(edit state, lines.last_items(1))
+  catch_up(edit rng, edit state, lines[..lines.size - 1], [])
+
+  ages = samples.reversed().map(sample => Point { ..sample, time: time - sample.time })
+  bends = slow.compress(tolerance, ages).reversed().map(bend => format(time - bend.time))
+  expect ask(state, "POINTS flow 0 99")[1..].map(row => copy row.cut(' ').0) == bends
 }
