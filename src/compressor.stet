@@ -7,7 +7,7 @@ import ./signals { Kind }
 
 // A compressor holds the newest sample, its "tip", until the next one shows whether it's needed.
 pub type Compressor =
-  | needed(Point)   // The tip starts a line, or is a switch's change.
+  | needed(Point)   // The tip starts a line, is a back door's hinge, or is a switch's change.
   | repeat(Point)   // The tip only shows that a switch hasn't changed.
   | swinging(Door)  // The tip ends a straight line that may yet be stretched.
 

@@ -7,7 +7,7 @@ import ./samples { Outcome, Reading, Sample }
 import ./segment { Point }
 import ./signals { Signal }
 import ./stretch {
-  Repair, Stretch, is_implied, is_stored, neighbors_redraw, repair_loses_nothing,
+  Growth, Repair, Stretch, is_implied, is_stored, neighbors_redraw, repair_loses_nothing,
   stretch_is_undisturbed,
 }
 import ./timeline { is_vacant }
@@ -120,7 +120,7 @@ pub fn History.add(edit self, signal: Signal, sample: Sample) -> Outcome {
     stretch.fits(@points, signal) and stretch.records(@points, signal, sample)
   }
 
-  if earlier is some(neighbor) and @join(signal, neighbor, stretch) is some(joined) {
+  if earlier is some(neighbor) and @join(signal, neighbor, stretch, :forward) is some(joined) {
     stretch = joined
   }
 
@@ -136,7 +136,7 @@ pub fn History.add(edit self, signal: Signal, sample: Sample) -> Outcome {
     prove is_vacant(@points, signal.id, sample.time, neighbor.first.time - 1)
   }
 
-  if later is some(neighbor) and @join(signal, stretch, neighbor) is some(joined) {
+  if later is some(neighbor) and @join(signal, stretch, neighbor, :backward) is some(joined) {
     @stretches.remove((signal.id, neighbor.first.time))
     stretch = joined
   }
@@ -154,7 +154,13 @@ fn History.bookmark(edit self, signal: Signal, stretch: Stretch) {
 }
 
 // If two stretches join, this updates their points, and returns the stretch for the caller to save.
-fn History.join(edit self, signal: Signal, earlier: Stretch, later: Stretch) -> Stretch? {
+fn History.join(
+  edit self,
+  signal: Signal,
+  earlier: Stretch,
+  later: Stretch,
+  growth: Growth,
+) -> Stretch? {
   // **Repairs.** Every sample of either stretch is still redrawn well enough.
   claim if result is some(joined)
       and earlier.fits(old @points, signal)
@@ -163,7 +169,7 @@ fn History.join(edit self, signal: Signal, earlier: Stretch, later: Stretch) -> 
     joined.takes_over(earlier, later, old @points, @points, signal)
   }
 
-  joint = try earlier.join(later, signal.definition)
+  joint = try earlier.join(later, signal.definition, growth)
   if joint.keep is some(point) { @points.put((signal.id, point.time), point.value) }
   if joint.drop is some(time) { @points.remove((signal.id, time)) }
 

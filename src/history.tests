@@ -146,8 +146,10 @@ test "a repair keeps the point where the line had resumed, unless it was a lone 
   expect kept_of_flat_line([1, 6, 7, 4, 5, 2, 3]) == [1, 4, 6, 7]
 }
 
-test "an analog signal's samples are all kept if they arrive newest first" {
-  expect kept_of_flat_line([6, 5, 4, 3, 2, 1]) == [1, 2, 3, 4, 5, 6]
+test "a line that grows backward keeps the point that it grew from, and the one where it's met" {
+  expect kept_of_flat_line([6, 5, 4, 3, 2, 1]) == [1, 6]
+  expect kept_of_flat_line([4, 3, 5, 2, 6, 1]) == [1, 4, 6]
+  expect kept_of_flat_line([1, 2, 7, 8, 6, 5, 4, 3]) == [1, 4, 7, 8]
 }
 
 // This includes each door, which no query shows.
@@ -179,6 +181,17 @@ test "lost, repeated and late samples leave the model's points and curve" (
   var rng = random.new(seed)
   sent = plant.generate(edit rng, kind)
   arrivals = plant.transmit(edit rng, sent)
+  expect_as_modeled(plant.surroundings(edit rng, kind), kind, arrivals)
+}
+
+test "backlogs that come newest first leave the model's points and curve" (
+  seed: u32,
+  tolerance: SmallTolerance,
+) {
+  kind = each(Kind.analog(tolerance), Kind.switch)
+  var rng = random.new(seed)
+  sent = plant.generate(edit rng, kind)
+  arrivals = plant.spread(edit rng, sent)
   expect_as_modeled(plant.surroundings(edit rng, kind), kind, arrivals)
 }
 

@@ -18,12 +18,37 @@ spec fn is_held(points: Points, id: Size, start: Time, sample: Point) -> Bool {
   }
 }
 
-// Whether two stored points are neighbors, and the line between them is near the sample.
-spec fn is_spanned(points: Points, signal: Signal, from: Point, to: Point, sample: Point) -> Bool {
-  is_stored(points, signal.id, from)
-    and is_stored(points, signal.id, to)
+// The time from which no back door can move the line.
+spec fn Stretch.settled_from(self) -> Time { @back_door?.hinge().time else @first.time }
+
+// Whether a point is kept, and will be whatever joins the stretch's end.
+spec fn Stretch.keeps(self, points: Points, id: Size, point: Point) -> Bool {
+  (point.time < @last.time and is_stored(points, id, point)) or @compressor == :needed(point)
+}
+
+// Whether two points are neighbors for good, and the line between them is near the sample.
+spec fn Stretch.is_spanned(
+  self,
+  points: Points,
+  signal: Signal,
+  from: Point,
+  to: Point,
+  sample: Point,
+) -> Bool {
+  @settled_from() <= from.time
+    and is_stored(points, signal.id, from)
+    and @keeps(points, signal.id, to)
     and is_vacant(points, signal.id, from.time, to.time - 1)
     and is_between(signal.definition.kind, from, to, sample)
+}
+
+// Whether a back door's line goes from the stretch's first point to the next that it keeps.
+spec fn Stretch.starts_with(self, back_door: BackDoor, points: Points, signal: Signal) -> Bool {
+  signal.definition.kind == :analog(back_door.tolerance())
+    and @first.point() == back_door.tip()
+    and back_door.protects(back_door.tip())
+    and @keeps(points, signal.id, back_door.hinge())
+    and is_vacant(points, signal.id, @first.time, back_door.hinge().time - 1)
 }
 
 // Whether the stretch's first point is stored, and its compressor goes on from the last that is. A
@@ -31,12 +56,13 @@ spec fn is_spanned(points: Points, signal: Signal, from: Point, to: Point, sampl
 pub spec fn Stretch.fits(self, points: Points, signal: Signal) -> Bool {
   (id, kind) = (signal.id, signal.definition.kind)
   if @first.number > @last.number { return false }
+  if @back_door is some(back_door) and not @starts_with(back_door, points, signal) { return false }
   compressor = @compressor else return is_vacant(points, id, @first.time - 1, @last.time)
   if points.row((id, @last.time)) is not none { return false }
   if @first == @last { return compressor is :needed(_) }
 
   @first.point() is some(first) and is_stored(points, id, first) and match compressor {
-    :needed(_) => kind is :switch
+    :needed(_) => kind is :switch or @back_door is not none
     :repeat(tip) => kind is :switch and is_held(points, id, @first.time, tip)
     :swinging(door) => kind == :analog(door.tolerance)
       and @first.time <= door.hinge.time
@@ -55,11 +81,8 @@ pub spec fn Stretch.redraws(self, points: Points, signal: Signal, sample: Point)
     :switch => is_held(points, signal.id, @first.time, sample)
     :analog(_) => is_stored(points, signal.id, sample)
       or (compressor is :swinging(door) and door.protects(sample))
-      or any from: Point, to: Point {
-        @first.time <= from.time
-          and to.time < @last.time
-          and is_spanned(points, signal, from, to, sample)
-      }
+      or (@back_door is some(back_door) and back_door.protects(sample))
+      or any from: Point, to: Point { @is_spanned(points, signal, from, to, sample) }
   }
 }
 
@@ -105,6 +128,7 @@ pub spec fn Stretch.takes_over(
 // compressor. That compressor goes on only if the sample was alone, since otherwise the later
 // stretch's own has samples to protect.
 pub spec fn Joint.carries_on(self, earlier: Stretch, later: Stretch, kind: Kind) -> Bool {
+  if @stretch.back_door != earlier.back_door { return false }
   compressor = earlier.compressor else return @keep is none and @drop is none
   any next: Compressor {
     compressor.leads_to(kind, next, @keep)
@@ -116,6 +140,23 @@ pub spec fn Joint.carries_on(self, earlier: Stretch, later: Stretch, kind: Kind)
           and @drop == if next is :repeat(_) { some(later.first.time) } else { none }
       }
   }
+}
+
+// Whether a joint is what comes of giving a lone sample to the later stretch's back door. Either
+// that swings to it, or the point where the line had started stays, as the hinge of a new one.
+pub spec fn Joint.reaches_back(self, earlier: Stretch, later: Stretch, kind: Kind) -> Bool {
+  back_door = @stretch.back_door else return false
+  earlier.first == earlier.last
+    and earlier.first.point() == back_door.tip()
+    and @keep == back_door.tip()
+    and @stretch.compressor == later.compressor
+    and match @drop {
+      some(time) =>
+        time == later.first.time and later.back_door is some(was) and back_door.widens(was)
+      none => later.first.point() == back_door.hinge()
+        and kind == :analog(back_door.tolerance())
+        and back_door.protects(back_door.tip())
+    }
 }
 
 // Whether `after` is `before` with the joint's `keep` added and its `drop` removed.

@@ -11,6 +11,8 @@ pub type Model {
   kind: Kind,
   added: List<Sample> = [],  // in order of time
   dropped: Set<Time> = Set(),
+  reached_back: Set<Time> = Set(),  // the samples that an analog line grew backward to
+  grown_from: Set<Time> = Set(),    // those that it began to grow backward from, which stay
 }
 
 pub fn Model.new(kind: Kind) -> Model { Model { kind } }
@@ -72,6 +74,13 @@ pub fn Model.add(edit self, sample: Sample) -> Outcome {
   at = @added.count(earlier => earlier.time < sample.time)
   @added.insert(at, sample)
 
+  if @kind is :analog(tolerance)
+      and @stretch_at(sample.time) is some(stretch)
+      and stretch[0] == sample {
+    @reach_back(points_of(stretch), tolerance)
+    return :added
+  }
+
   // An analog signal keeps the point where its line had resumed, even if it's no bend.
   if at > 0 { @reconsider(@added[at - 1].time) }
   @reconsider(sample.time)
@@ -87,8 +96,25 @@ fn Model.agrees_with(self, sample: Sample) -> Bool {
   }
 }
 
+// The line has a new first sample. The one after it is dropped if the line had grown backward to
+// that too, and can do without it.
+fn Model.reach_back(edit self, line: [Point], tolerance: Int) {
+  [from, second, ..] = line else return
+  @reached_back.add(from.time)
+  if not @reached_back.has(second.time) {
+    @grown_from.add(second.time)
+    return
+  }
+
+  to = @kept(line[2..])[0]
+  if not line.any(passed => passed.time < to.time and slow.strays(from, to, passed, tolerance)) {
+    @dropped.add(second.time)
+  }
+}
+
 // Drops the point at `time` if it's inside a line, and the line can do without it.
 fn Model.reconsider(edit self, time: Time) {
+  if @grown_from.has(time) { return }
   line = points_of(@stretch_at(time) else panic("a sample has that time"))
   at = line.find_where(point => point.time == time) else return
   from = @kept(line[..at]).last() else return

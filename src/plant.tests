@@ -68,6 +68,21 @@ pub fn transmit(edit rng: random.Rng, sent: [Sample]) -> List<Sample> {
   prompt + late
 }
 
+// Delivers a few samples from anywhere, and the rest outward from those, in both directions at
+// once.
+pub fn spread(edit rng: random.Rng, sent: [Sample]) -> List<Sample> {
+  var arrivals = List<Sample>(), unsent = copy sent
+  while not unsent.is_empty() {
+    beside = unsent.filter(sample => arrivals.any(seen => (seen.number - sample.number).abs() == 1))
+    choices = if beside.is_empty() or rng.below(15) == 0 { unsent } else { beside }
+    next = choices[rng.below(choices.size)]
+    arrivals.push(next)
+    unsent.retain(sample => sample != next)
+  }
+
+  arrivals
+}
+
 // Slips in altered copies of some samples, which may arrive before the originals or after them.
 pub fn contradict(edit rng: random.Rng, take arrivals: List<Sample>) -> List<Sample> {
   for _ in 0..rng.below(arrivals.size / 2 + 1) {

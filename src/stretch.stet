@@ -4,6 +4,7 @@
 part line, proofs/stretch
 
 import server/store
+import ./back_door { BackDoor, back_protected_is_near }
 import ./compressor { Compressor, is_between }
 import ./door { Door, protected_is_near }
 import ./samples { Sample, gap_between }
@@ -12,8 +13,15 @@ import ./signals { Definition, Kind, Signal }
 import ./timeline { Timeline, is_vacant }
 import ./units { Time, Value }
 
-pub type Stretch { pub readonly first: Sample, pub readonly last: Sample, compressor: Compressor? }
-  where first.time <= last.time and compressor?.tip() == last.point()
+pub type Stretch {
+  pub readonly first: Sample,
+  pub readonly last: Sample,
+  compressor: Compressor?,
+
+  // It's there if an analog line has grown back to `first`, and may grow further. Its hinge is kept
+  // for good, so it never swings the same piece of the line as the compressor.
+  back_door: BackDoor? = none,
+} where first.time <= last.time and compressor?.tip() == last.point()
   claim @first.boot == @last.boot and @first.quality() == @last.quality()
 
 pub Stretch is store.Row
@@ -30,8 +38,11 @@ pub fn Stretch.new(sample: Sample) -> Stretch {
 // stretch's last sample, which the stretch itself holds.
 pub data Joint { stretch: Stretch, keep: Point? = none, drop: Time? = none }
 
+// Which way a line is growing: `:backward` if the later of two stretches was there first.
+pub type Growth = forward | backward
+
 // Joins this stretch to the next, or returns none if the line has to break between them.
-pub fn Stretch.join(self, later: Stretch, definition: Definition) -> Joint? {
+pub fn Stretch.join(self, later: Stretch, definition: Definition, growth: Growth) -> Joint? {
   require @last.time < later.first.time
 
   // **Gaps.** Stretches join exactly when nothing lies between them, and their quality is the same.
@@ -49,20 +60,37 @@ pub fn Stretch.join(self, later: Stretch, definition: Definition) -> Joint? {
     (@last.reading is :good(_)) == (later.first.reading is :good(_))
   }
 
-  // **Repairs.** A kept point is only dropped once it turns out that a switch didn't change there.
+  // **Repairs.** A kept point is only dropped once it turns out that a switch didn't change there,
+  // or that an analog line can swing back past it.
   claim if result is some(joint) and joint.drop is some(time) {
-    definition.kind is :switch and time == later.first.time and later.first.reading == @last.reading
+    time == later.first.time and match definition.kind {
+      :switch => later.first.reading == @last.reading
+      :analog(_) => joint.reaches_back(self, later, definition.kind)
+    }
   }
 
-  // The earlier line's end is kept, unless a line to the later one's start can stand in for it.
-  claim if result is some(joint) { joint.carries_on(self, later, definition.kind) }
+  // Each line's near end is kept, unless a line to the other's can stand in for it.
+  claim if result is some(joint) {
+    joint.carries_on(self, later, definition.kind)
+      or joint.reaches_back(self, later, definition.kind)
+  }
 
   if gap_between(@last, later.first, definition.max_silence) is not none { return none }
   if @last.quality() != later.first.quality() { return none }
 
-  stretch = Stretch { ..later, first: @first }
+  stretch = Stretch { ..later, first: @first, back_door: @back_door }
   seam = later.first.point() else return Joint { stretch }
   var compressor = @compressor else panic("both stretches are good")
+  if growth is :backward and @first == @last and definition.kind is :analog(tolerance) {
+    start = compressor.tip()
+    swung = later.back_door?.swing_to(start)
+    return Joint {
+      stretch: Stretch { ..stretch, back_door: swung else BackDoor(tolerance, start, seam) },
+      keep: start,
+      drop: if swung is none { none } else { seam.time },
+    }
+  }
+
   keep = compressor.add(definition.kind, seam)
   if later.first == later.last {
     return Joint { stretch: Stretch { ..stretch, compressor }, keep }

@@ -8,13 +8,14 @@ fn sample(number: Number, reading: Reading) -> Sample {
 }
 
 fn joined(definition: Definition, earlier: Stretch, later: Stretch) -> Joint {
-  earlier.join(later, definition) else panic("they're neighbors")
+  earlier.join(later, definition, :forward) else panic("they're neighbors")
 }
 
 test "a line breaks at a missing number, a restart, a silence or a change of quality" {
   start = Stretch(sample(1, :good(0)))
   next = sample(2, :good(0))
-  expect start.join(Stretch(Sample { ..next, time: 25 }), steam) is not none
+  growth = each(Growth.all)
+  expect start.join(Stretch(Sample { ..next, time: 25 }), steam, growth) is not none
 
   stranger = each(
     Sample { ..next, number: 3 },
@@ -24,7 +25,7 @@ test "a line breaks at a missing number, a restart, a silence or a change of qua
     Sample { ..next, reading: :uncertain },
     Sample { ..next, reading: :bad },
   )
-  expect start.join(Stretch(stranger), steam) is none
+  expect start.join(Stretch(stranger), steam, growth) is none
 }
 
 test "a switch keeps the point where it resumed only if that was a change" {

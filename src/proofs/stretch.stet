@@ -20,7 +20,8 @@ pub spec fn Repair.is_proper(self) -> Bool {
     and is_vacant(@before, @signal.id, @earlier.last.time, @later.first.time - 1)
     and @joint.stretch.first == @earlier.first
     and @joint.stretch.last == @later.last
-    and @joint.carries_on(@earlier, @later, @signal.definition.kind)
+    and (@joint.carries_on(@earlier, @later, @signal.definition.kind)
+      or @joint.reaches_back(@earlier, @later, @signal.definition.kind))
     and @joint.turns(@before, @after, @signal.id)
 }
 
@@ -35,8 +36,8 @@ proof fn joined_redraws_earlier(repair: Repair, sample: Point) {
 
   Repair { signal, earlier, later, joint, before, after } = repair
   prove every from: Point, to: Point {
-    if to.time < earlier.last.time and is_spanned(before, signal, from, to, sample) {
-      is_spanned(after, signal, from, to, sample)
+    if earlier.is_spanned(before, signal, from, to, sample) {
+      joint.stretch.is_spanned(after, signal, from, to, sample)
     }
   }
 
@@ -51,10 +52,12 @@ proof fn joined_redraws_earlier(repair: Repair, sample: Point) {
       and door.protects(sample)
       and later.first.point() is some(seam) {
     if joint.keep is some(tip) {
-      prove if sample.time < tip.time { is_spanned(after, signal, door.hinge, tip, sample) }
+      prove if sample.time < tip.time {
+        joint.stretch.is_spanned(after, signal, door.hinge, tip, sample)
+      }
     } else if later.first != later.last {
       // The door swung to the seam, which the later stretch had stored already.
-      prove is_spanned(after, signal, door.hinge, seam, sample)
+      prove joint.stretch.is_spanned(after, signal, door.hinge, seam, sample)
     }
   }
 }
@@ -62,6 +65,21 @@ proof fn joined_redraws_earlier(repair: Repair, sample: Point) {
 proof fn joined_redraws_later(repair: Repair, sample: Point) {
   require repair.is_proper(), repair.later.redraws(repair.before, repair.signal, sample)
   claim repair.joint.stretch.redraws(repair.after, repair.signal, sample)
+
+  Repair { signal, earlier, later, joint, before, after } = repair
+  prove every from: Point, to: Point {
+    if later.is_spanned(before, signal, from, to, sample) {
+      joint.stretch.is_spanned(after, signal, from, to, sample)
+    }
+  }
+
+  // A back door that doesn't swing is done, and what it protected is near the line that it leaves.
+  if later.back_door is some(back_door) and back_door.protects(sample) and joint.drop is none {
+    back_protected_is_near(back_door, sample)
+    prove if back_door.tip().time < sample.time {
+      joint.stretch.is_spanned(after, signal, back_door.tip(), back_door.hinge(), sample)
+    }
+  }
 }
 
 pub proof fn repair_loses_nothing(repair: Repair) {
@@ -123,5 +141,9 @@ pub proof fn neighbors_redraw(
 
   if stretch.compressor is some(:swinging(door)) and door.protects(sample) {
     protected_is_near(door, sample)
+  }
+
+  if stretch.back_door is some(back_door) and back_door.protects(sample) {
+    back_protected_is_near(back_door, sample)
   }
 }
