@@ -1,8 +1,5 @@
 # Notes
 
-## Open questions
-- **Should a backlog that's sent newest first be compressed?** Each late batch of an analog signal can cost a point that's no bend. At one sample of the signal to a batch, nothing is saved: a flat line of 600,000 samples keeps them all, where in order it keeps two. The cure is a second door at each stretch's start, which changes what's stored. For now, controllers have to send their oldest batch first.
-
 ## Rules that must always hold
 1. Every good sample that the server added lies within its signal's tolerance of the redrawn curve.
 2. No line is drawn across a gap or a stretch of bad quality, and no average counts that time. A gap is a missing number, a controller's restart, or a silence longer than the signal's own limit.
@@ -16,15 +13,17 @@
 10. Of two samples that contradict each other, the first to arrive stays, and the other is refused. A signal has one sample at each time, so a second with the same time is refused unless it's a repeat, even if its value agrees or is a switch's change.
 11. A signal's definition never changes.
 12. Every time in a period at which CURVE shows no value lies in a row of GAPS, ends included, and no time strictly inside a row has a value.
+13. A backlog that comes newest first, in batches of any size, compresses about as well as one that comes oldest first, even while live samples arrive. On a straight line it costs at most two points more, and elsewhere their number doesn't grow with the number of batches.
 
 ## Other rules
 - There's no sign-in. Whoever can reach the ports can send samples, define signals and read curves.
 - A line's first and last samples are always kept. A switch holds its value only as far as its last good sample, so a controller should repeat it within the signal's silence.
-- When a gap in an analog signal closes, the point where the line had resumed stays even if it's no bend, unless it was a lone sample. The samples after it are gone, and were measured against it. So late samples compress best when their batches come oldest first.
+- When a gap in an analog signal closes, the point where the line had resumed stays even if it's no bend, unless it was a lone sample. So does the point that a line began to grow backward from. The samples beside them are gone, and were measured against them.
 - A switch may have any values, such as 0, 1 and 2. With 0 and 1, its average is the share of the time that it was on.
 - A sample counts as a repeat if its time and number both fall in one recorded stretch, and it agrees with the curve there. The original may be gone, so the two aren't compared.
 - A sample at a time that no stretch covers is always added, whatever its number. Times aren't checked against the server's clock.
 - A batch's samples count as arriving in order of time, and those with the same time in the order of their lines. So if a clock is set back within one batch, only ties are refused, and the line breaks around the rest.
+- An analog signal's late samples are compressed from their newest if their numbers lead up to the sample after their gap, and none follows the sample before it. Otherwise, or if their numbers fall or repeat as their times rise, that batch is compressed from its oldest.
 - A redrawn value is rounded down to a millionth, and an average of the exact lines to the nearest.
 - There can be 100,000 signals, and neither they nor their history is ever removed.
 - A datagram without a header gets no reply, and no reply is longer than its datagram.

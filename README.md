@@ -48,7 +48,7 @@ Once the batch is on disk, the reply is `ACK id` and a letter for each line: `a`
 - **Samples that are dated in the future shut out the real ones** for the time that they cover, and there's no undo. Times aren't checked against the server's clock.
 - **If a switch changes twice at one time,** the change that arrives second is lost. So is the second of any two samples of a signal that have one time, even if their values are equal. Its number then counts as missing, so the curve has a gap up to the neighboring sample, and averages leave that time out. Give a signal's samples times that are at least a microsecond apart.
 
-**Send a backlog oldest first.** Otherwise each batch can cost an analog signal an extra point, so small batches are hardly compressed.
+**A backlog may come oldest first or newest first,** in batches of any size, while live samples go on arriving. On a straight line, newest first costs at most two points more. Elsewhere it may keep different points, but about as many. Other orders may cost an analog signal about two points for each gap that closes, and a lost sample, a restart or a stray within a newest-first backlog may cost about as much.
 
 ### Engineers
 
@@ -100,6 +100,7 @@ These proofs trust the store's tables to do what they claim. They start from an 
 
 **Only tested:**
 - That no more points are kept than need be (6), and which ones a repair keeps. Generated samples are lost, repeated, delayed and contradicted, and after each one the history is compared with a model that remembers them all (src/model.tests).
+- That a backlog that comes newest first keeps only its bends, however it's cut into batches (13), and that the order in which a batch's samples are added doesn't change which are refused (src/intake.tests).
 - Against that model too: an analog curve's values between its samples, and whether any other sample at a covered time is a repeat or a conflict (10).
 - POINTS, GAPS, CURVE and AVERAGE, against the model, over generated periods and in small pages. AVERAGE is also compared with the samples' own average, and GAPS with CURVE (12).
 - That acknowledged samples survive crashes, power failures and full disks (5). test/plant.py also kills the built server, and checks every sample against its replies.
@@ -112,4 +113,4 @@ On one core, it took over 100,000 samples a second in large batches. With ten mi
 
 ## The code
 
-Samples pass through `intake`, `batches` and `state` to `history`, which stores them as a `stretch` of samples with no gap, and finds them again by `timeline`. Each good stretch has a `compressor`, which uses a `door` for an analog signal. Requests pass through `talk` and `requests` to `queries`. The lemmas behind the history's claims are in src/proofs/.
+Samples pass through `intake`, `batches` and `state`, in the order that `backlog` picks, to `history`, which stores them as a `stretch` of samples with no gap, and finds them again by `timeline`. Each good stretch has a `compressor`, which uses a `door` for an analog signal, and a `back_door` if its line grows back in time. Requests pass through `talk` and `requests` to `queries`. The lemmas behind the history's claims are in src/proofs/.

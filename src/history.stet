@@ -295,8 +295,13 @@ fn History.point_after(self, signal: Signal, stretch: Stretch, time: Time) -> Po
   Point { time: at, value }
 }
 
+// The stretch that the signal's last sample fell in, which is quicker to find than any other.
+pub fn History.bookmarked(self, signal: Signal) -> Stretch? {
+  @stretches.get((signal.id, try @bookmarks.get(signal.id)))
+}
+
 // The latest stretch that doesn't start after `time`.
-fn History.stretch_through(self, signal: Signal, time: Time) -> Stretch? {
+pub fn History.stretch_through(self, signal: Signal, time: Time) -> Stretch? {
   // The bookmark never changes the answer.
   claim if @is_orderly() {
     match result {
@@ -318,7 +323,8 @@ fn History.stretch_through(self, signal: Signal, time: Time) -> Stretch? {
   timeline.last(@stretches, signal.id, 0, time)?.1
 }
 
-fn History.stretch_after(self, signal: Signal, time: Time) -> Stretch? {
+// The earliest stretch that starts after `time`.
+pub fn History.stretch_after(self, signal: Signal, time: Time) -> Stretch? {
   claim if @is_orderly() {
     match result {
       some(found) => @has(signal, found)

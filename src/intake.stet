@@ -3,6 +3,7 @@ import net
 import tasks
 import server/rules
 import server/saved_state
+import ./backlog { Line }
 import ./batches { Batch, Report, Verdict, max_datagram_size }
 import ./state { State, database }
 
@@ -80,19 +81,15 @@ fn save(burst: [Delivery]) -> List<List<Verdict>> {
   })
 }
 
-// Returns a verdict for each line. The samples are added in order of time, so that a batch that
-// lists its newest first compresses as well as any other.
+// Returns a verdict for each line.
 fn record(edit state: State, reports: [Report?]) -> List<Verdict> {
   spec before = old state
   claim if before.is_valid() { state.is_valid() and state.extends(before) }
   claim if before.is_valid() { bears_out(state, reports, result) }
 
   var verdicts = List.filled(reports.size, Verdict.malformed)
-  order = List
-    .filled_by(reports.size, i => i)
-    .filter_map(i => reports[i].map(report => (report.sample.time, i)))
-    .sorted()
-  for (_, i) in order {
+  order = order_of(state, reports)
+  for i in order {
     report = reports[i] else panic("only well-formed lines were listed")
     verdicts[i] = match state.add(report.signal, report.sample) {
       some(outcome) => :read(outcome)
@@ -101,6 +98,27 @@ fn record(edit state: State, reports: [Report?]) -> List<Verdict> {
   }
 
   verdicts
+}
+
+// The positions of the well-formed lines, in the order to add them. That goes by their times, so a
+// batch compresses as well whichever way it lists its samples.
+fn order_of(state: State, reports: [Report?]) -> List<Size> {
+  var by_signal = Map<Str, List<Line>>(), order = List<Size>()
+  for position, line in reports {
+    report = line else continue
+    by_signal.get_or_insert(report.signal, []).push(Line { position, sample: report.sample })
+  }
+
+  for name, edit lines in by_signal {
+    lines.sort_by(line => line.sample.time)
+    if lines.size > 1 and state.signals.get(name) is some(signal) {
+      backlog.arrange(state.history, signal, edit lines)
+    }
+
+    for line in lines { order.push(line.position) }
+  }
+
+  order
 }
 
 // Whether each line has a verdict, and each that's said to be added is recorded.

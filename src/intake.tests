@@ -1,7 +1,9 @@
 import random
 import ./queries
 import ./requests
+import ./samples { Reading, Sample }
 import ./segment { Point }
+import ./signals { Definition }
 import ./slow
 import ./units { format }
 
@@ -130,26 +132,118 @@ test "on a straight line, a backlog that comes newest first costs at most two mo
   expect ask(backward, "GAPS ramp 0 99999") == ask(in_order, "GAPS ramp 0 99999")
 }
 
-test "whatever its batches, a backlog keeps only the bends that are met from its newest sample" (
-  seed: u32,
-  tolerance: SmallTolerance,
-) {
-  var rng = random.new(seed), samples = List<Point>(), time = 0, value = 0
+fn wander(edit rng: random.Rng) -> List<Point> {
+  var samples = List<Point>(), time = 0, value = 0
   for _ in 0..=rng.below(100) {
     time += 1 + rng.below(5)
     value += rng.below(13) - 6
     samples.push(Point { time, value })
   }
 
-  lines = List.filled_by(samples.size, i => {
+  samples
+}
+
+fn lines_of(samples: [Point]) -> List<Text> {
+  List.filled_by(samples.size, i => {
     "flow {i} {format(samples[i].time)} {format(samples[i].value)} good"
   })
+}
 
+fn kept_times(state: State) -> List<Text> {
+  ask(state, "POINTS flow 0 99")[1..].map(row => copy row.cut(' ').0)
+}
+
+test "whatever its batches, a backlog keeps only the bends that are met from its newest sample" (
+  seed: u32,
+  tolerance: SmallTolerance,
+) {
+  var rng = random.new(seed)
+  samples = wander(edit rng)
+  lines = lines_of(samples)
   var state = state_with("flow analog {format(tolerance)} 60")
   send(edit state, lines.last_items(1))
   catch_up(edit rng, edit state, lines[..lines.size - 1], [])
 
-  ages = samples.reversed().map(sample => Point { ..sample, time: time - sample.time })
-  bends = slow.compress(tolerance, ages).reversed().map(bend => format(time - bend.time))
-  expect ask(state, "POINTS flow 0 99")[1..].map(row => copy row.cut(' ').0) == bends
+  now = samples[samples.size - 1].time
+  ages = samples.reversed().map(sample => Point { ..sample, time: now - sample.time })
+  expect kept_times(state)
+    == slow.compress(tolerance, ages).reversed().map(bend => format(now - bend.time))
+}
+
+test "a backlog that comes oldest first behind a live sample keeps the bends met from its start" (
+  seed: u32,
+  tolerance: SmallTolerance,
+) {
+  var rng = random.new(seed)
+  samples = wander(edit rng)
+  lines = lines_of(samples)
+  var state = state_with("flow analog {format(tolerance)} 60")
+  send(edit state, lines.last_items(1))
+
+  // One batch that holds the whole backlog is as much newest first as oldest first.
+  missed = lines[..lines.size - 1]
+  for batch in missed.chunks(1 + rng.below(max(missed.size - 1, 1))) { send(edit state, batch) }
+
+  expect kept_times(state) == slow.compress(tolerance, samples).map(bend => format(bend.time))
+}
+
+// ## The order within a batch
+
+// Mostly a sample that's in step with the others, and sometimes a stray, a tie or a bad one.
+fn jumbled_report(edit rng: random.Rng, number: Int) -> Report {
+  readings: List<Reading> = [:good(0), :good(0), :good(0), :good(1), :bad]
+  var sample = Sample { boot: 1, number, time: 2 * number, reading: readings[rng.below(5)] }
+  match rng.below(12) {
+    0 => sample.number = rng.below(12)
+    1 => sample.time = rng.below(24)
+    else => {}
+  }
+
+  Report { signal: if rng.below(8) == 0 { "other" } else { "flow" }, sample }
+}
+
+// With no tolerance, the curve doesn't depend on which points are kept.
+fn expect_as_oldest_first(sent: [List<Report>]) {
+  var state = state_with("flow analog 0 60")
+  state.define("other", Definition { kind: :analog(0), max_silence: 3 })
+  var plain = copy state
+  for reports in sent {
+    var expected = List.filled(reports.size, Verdict.malformed)
+    for i in List.filled_by(reports.size, i => i).sorted_by(i => reports[i].sample.time) {
+      outcome = plain.add(reports[i].signal, reports[i].sample) else panic("it's defined")
+      expected[i] = :read(outcome)
+    }
+
+    expect record(edit state, reports.map(report => some(report))) == expected
+  }
+
+  for request in ["GAPS flow 0 1", "GAPS other 0 1", "CURVE flow 0 0.00003 0.000001"] {
+    expect ask(state, request) == ask(plain, request)
+  }
+}
+
+test "a batch gets the verdicts, gaps and curve that it would get if added oldest first" (
+  seed: u32,
+) {
+  var rng = random.new(seed)
+  for _ in 0..10 {
+    expect_as_oldest_first(List.filled_by(6, _ => {
+      start = rng.below(10)
+      List.filled_by(rng.below(5), i => jumbled_report(edit rng, start + i))
+    }))
+  }
+}
+
+fn flat_report(number: Int, time: Int) -> Report {
+  Report { signal: "flow", sample: Sample { boot: 1, number, time, reading: :good(0) } }
+}
+
+test "so does every batch of three samples in a small gap, however they tie or stray" {
+  ends = [flat_report(each(0, 2), 1), flat_report(6, 5)].map(report => copy report)
+  choices = List.filled_by(12, i => flat_report(3 + i / 3, 2 + i % 3))
+  for a in choices {
+    for b in choices {
+      for c in choices { expect_as_oldest_first([ends, [a, b, c]]) }
+    }
+  }
 }
