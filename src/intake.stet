@@ -5,6 +5,7 @@ import server/rules
 import server/saved_state
 import ./backlog { Line }
 import ./batches { Batch, Report, Verdict, max_datagram_size }
+import ./signals { Name }
 import ./state { State, database }
 
 // The datagrams that are waiting are saved together, as a "burst", so that they share one sync.
@@ -103,7 +104,7 @@ fn record(edit state: State, reports: [Report?]) -> List<Verdict> {
 // The positions of the well-formed lines, in the order to add them. That goes by their times, so a
 // batch compresses as well whichever way it lists its samples.
 fn order_of(state: State, reports: [Report?]) -> List<Size> {
-  var by_signal = Map<Str, List<Line>>(), order = List<Size>()
+  var by_signal = Map<Name, List<Line>>(), order = List<Size>()
   for position, line in reports {
     report = line else continue
     by_signal.get_or_insert(report.signal, []).push(Line { position, sample: report.sample })

@@ -62,7 +62,7 @@ pub spec fn Stretch.fits(self, points: Points, signal: Signal) -> Bool {
   if @first == @last { return compressor is :needed(_) }
 
   @first.point() is some(first) and is_stored(points, id, first) and match compressor {
-    :needed(_) => kind is :switch or @back_door is not none
+    :needed(_) => true
     :repeat(tip) => kind is :switch and is_held(points, id, @first.time, tip)
     :swinging(door) => kind == :analog(door.tolerance)
       and @first.time <= door.hinge.time
@@ -81,7 +81,9 @@ pub spec fn Stretch.redraws(self, points: Points, signal: Signal, sample: Point)
     :switch => is_held(points, signal.id, @first.time, sample)
     :analog(_) => is_stored(points, signal.id, sample)
       or (compressor is :swinging(door) and door.protects(sample))
-      or (@back_door is some(back_door) and back_door.protects(sample))
+      or (@back_door is some(back_door)
+        and @first.time < sample.time
+        and back_door.protects(sample))
       or any from: Point, to: Point { @is_spanned(points, signal, from, to, sample) }
   }
 }

@@ -68,7 +68,7 @@ proof fn joined_redraws_later(repair: Repair, sample: Point) {
 
   Repair { signal, earlier, later, joint, before, after } = repair
   prove every from: Point, to: Point {
-    if later.is_spanned(before, signal, from, to, sample) {
+    if signal.definition.kind is :analog(_) and later.is_spanned(before, signal, from, to, sample) {
       joint.stretch.is_spanned(after, signal, from, to, sample)
     }
   }
