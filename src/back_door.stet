@@ -28,6 +28,7 @@ pub proof fn back_protected_is_near(back_door: BackDoor, sample: Point) {
   require back_door.protects(sample)
   claim is_near(back_door.tip(), back_door.hinge(), sample, back_door.tolerance())
 
+  // A line is as near to a sample in the mirror as it is outside it.
   protected_is_near(back_door.mirrored, mirror(sample))
 }
 
