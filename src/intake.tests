@@ -239,7 +239,7 @@ fn flat_report(number: Int, time: Int) -> Report {
 }
 
 test "so does every batch of three samples in a small gap, however they tie or stray" {
-  ends = [flat_report(each(0, 2), 1), flat_report(6, 5)].map(report => copy report)
+  ends: List<Report> = [flat_report(each(0, 2), 1), flat_report(6, 5)]
   choices = List.filled_by(12, i => flat_report(3 + i / 3, 2 + i % 3))
   for a in choices {
     for b in choices {

@@ -108,6 +108,15 @@ def check(name, samples):
     return len(points)
 
 
+def check_backlog():
+    """A straight line comes newest first in the largest datagrams, and keeps three points."""
+    samples = [Sample(number, START + number, number, "good") for number in range(SAMPLES)]
+    ask("DEFINE ramp analog 0 60")
+    send("ramp", [samples[max(end - 1900, 0) : end] for end in range(SAMPLES, 0, -1900)])
+    times = [int(time) for time, _, _ in all_pages("POINTS", "ramp")]
+    assert times == [START, END - 1899, END], times
+
+
 def main():
     samples = {name: generate(name) for name in TOLERANCES}
     batches = {
@@ -128,6 +137,7 @@ def main():
 
         kept = {name: check(name, series) for name, series in samples.items()}
         assert kept["steam"] < SAMPLES / 50, kept
+        check_backlog()
         server.terminate()
         assert server.wait(timeout=20) == 0
     finally:
