@@ -13,7 +13,7 @@
 10. Of two samples that contradict each other, the first to arrive stays, and the other is refused. A signal has one sample at each time, so a second with the same time is refused unless it's a repeat, even if its value agrees or is a switch's change.
 11. A signal's definition never changes.
 12. Every time in a period at which CURVE shows no value lies in a row of GAPS, ends included, and no time strictly inside a row has a value.
-13. A backlog that comes newest first, in batches of any size, compresses about as well as one that comes oldest first, even while live samples arrive. On a straight line it costs at most two points more, and elsewhere their number doesn't grow with the number of batches.
+13. A backlog that comes newest first, in batches of any size, compresses about as well as one that comes oldest first, even while live samples arrive. On a straight line it costs at most two points more, and elsewhere their number doesn't grow with the number of batches. Other orders may cost points for each gap that closes, and so may each lost sample, restart or stray within the backlog.
 
 ## Other rules
 - There's no sign-in. Whoever can reach the ports can send samples, define signals and read curves.
@@ -23,7 +23,7 @@
 - A sample counts as a repeat if its time and number both fall in one recorded stretch, and it agrees with the curve there. The original may be gone, so the two aren't compared.
 - A sample at a time that no stretch covers is always added, whatever its number. Times aren't checked against the server's clock.
 - A batch's samples count as arriving in order of time, and those with the same time in the order of their lines. So if a clock is set back within one batch, only ties are refused, and the line breaks around the rest.
-- An analog signal's late samples are compressed from their newest if their numbers lead up to the sample after their gap, and none follows the sample before it. Otherwise, or if their numbers fall or repeat as their times rise, that batch is compressed from its oldest.
+- An analog signal's late samples are compressed from their newest if their numbers lead up to the sample after their gap, and none follows the sample before it. Otherwise, or if their numbers are out of step with their times, that batch is compressed from its oldest.
 - A redrawn value is rounded down to a millionth, and an average of the exact lines to the nearest.
 - There can be 100,000 signals, and neither they nor their history is ever removed.
 - A datagram without a header gets no reply, and no reply is longer than its datagram.
