@@ -11,6 +11,7 @@ import ./stretch {
   stretch_is_undisturbed,
 }
 import ./timeline { is_vacant }
+import ./tolerances { Change, Tolerances }
 import ./units { Period, Time, Value }
 
 type Key = (Size, Time)  // a signal's id, and a time
@@ -22,6 +23,7 @@ pub type History {
   points: store.Table<Key, Value, store.OnDisk> = store.Table(),
   // For each signal, the start of the stretch that a sample last fell in. It's only for speed.
   bookmarks: store.Table<Size, Time> = store.Table(),
+  pub readonly tolerances: Tolerances = Tolerances(),
 }
 
 pub History is store.Tables
@@ -189,6 +191,17 @@ fn History.accounts_for(self, signal: Signal, stretch: Stretch, sample: Sample) 
     (:good(drawn), :good(value)) => (drawn - value).abs() <= signal.definition.kind.tolerance()
     (recorded, reading) => recorded == reading
   }
+}
+
+// Returns false, and changes nothing, if the change comes too late for a sample that's recorded.
+pub fn History.retune(edit self, signal: Signal, change: Change) -> Bool {
+  // A client that got no reply can send a change again, even after samples have come.
+  if @tolerances.in_force(signal, change.time) == change { return true }
+
+  newest = @stretch_through(signal, units.max_time)
+  if newest is some(stretch) and change.time <= stretch.last.time { return false }
+  @tolerances.set(signal, change)
+  true
 }
 
 // ## Reading

@@ -218,3 +218,34 @@ test "a jumble of numbers, times and readings is treated as the model says" (
     jumble.map(((number, time, at)) => Sample { boot: 1, number, time, reading: readings[at] })
   expect_as_modeled(History(), each(Kind.analog(1), Kind.switch), arrivals)
 }
+
+// ## Changes of tolerance
+
+test "a change has to be later than the last sample, of any quality, unless it already stands" {
+  signal = signal_of(:analog(1))
+  var history = History()
+  expect history.retune(signal, Change { time: 5, tolerance: 3 })
+
+  // The sample that arrives last isn't the one with the latest time.
+  expect history.add(signal, sample(5, each(Reading.good(0), :uncertain, :bad))) == :added
+  expect history.add(signal, sample(1, :good(0))) == :added
+  for time in 0..=10 {
+    expect not history.retune(signal, Change { time, tolerance: 2 })
+  }
+
+  expect not history.retune(signal, Change { time: 6, tolerance: 3 })
+
+  expect history.retune(signal, Change { time: 0, tolerance: 1 })
+  expect history.retune(signal, Change { time: 5, tolerance: 3 })
+  expect history.retune(signal, Change { time: 11, tolerance: 2 })
+  expect [4, 5, 10, 11].map(time => Int(history.tolerances.in_force(signal, time).tolerance))
+    == [1, 3, 3, 2]
+}
+
+test "a sample at the end of time rules out every change, but only for its own signal" {
+  var history = History()
+  last = Change { time: units.max_time, tolerance: 2 }
+  _ = history.add(signal_of(:analog(1), 1), Sample { ..sample(1, :good(0)), time: units.max_time })
+  expect not history.retune(signal_of(:analog(1), 1), last)
+  expect history.retune(signal_of(:analog(1), each(0, 2)), last)
+}

@@ -1,0 +1,24 @@
+import ./plant { signal_of }
+
+type Few = Int where 0 <= it <= 5
+
+test "changes may be set in any order, and each signal finds just its own" (
+  sets: List<(Few, Few, Few)>,
+) {
+  signal = signal_of(:analog(2), id: 1)
+  var tolerances = Tolerances(), by_time = Map.of_pairs([(0, 2)])
+  for (whose, time, tolerance) in sets {
+    id = [0, 1, 1, 1, 1, 2][whose]
+    tolerances.set(signal_of(:analog(2), id), Change { time, tolerance })
+    if id == signal.id { by_time[time] = tolerance }
+
+    changes = by_time
+      .map((at, value) => Change { time: at, tolerance: value })
+      .sorted_by(change => change.time)
+    expect tolerances.is_retuned(signal) == (changes != [Change { time: 0, tolerance: 2 }])
+    for at in 0..=6 {
+      expect tolerances.in_force(signal, at) == changes.last_where(change => change.time <= at)
+      expect tolerances.after(signal, at) == changes.first_where(change => change.time > at)
+    }
+  }
+}
