@@ -171,7 +171,8 @@ fn History.join(
     joined.takes_over(earlier, later, old @points, @points, signal)
   }
 
-  joint = try earlier.join(later, signal.definition, growth)
+  change = @tolerances.in_force(signal, later.first.time)
+  joint = try earlier.join(later, signal.definition, change, growth)
   if joint.keep is some(point) { @points.put((signal.id, point.time), point.value) }
   if joint.drop is some(time) { @points.remove((signal.id, time)) }
 
@@ -188,7 +189,8 @@ fn History.accounts_for(self, signal: Signal, stretch: Stretch, sample: Sample) 
   if sample.number < stretch.first.number or sample.number > stretch.last.number { return false }
 
   match (@reading_in(signal, stretch, sample.time), sample.reading) {
-    (:good(drawn), :good(value)) => (drawn - value).abs() <= signal.definition.kind.tolerance()
+    (:good(drawn), :good(value)) =>
+      (drawn - value).abs() <= @tolerances.in_force(signal, sample.time).tolerance
     (recorded, reading) => recorded == reading
   }
 }

@@ -1,6 +1,6 @@
 import random
 import ./model { Model }
-import ./plant { signal_of }
+import ./plant { Event, signal_of }
 import ./samples { Number }
 import ./signals { Kind }
 import ./slow
@@ -158,17 +158,31 @@ fn rows_of(history: History) -> (List<(Key, Stretch)>, List<(Key, Value)>) {
 }
 
 fn expect_as_modeled(take history: History, kind: Kind, arrivals: [Sample]) {
+  expect_events_as_modeled(history, kind, arrivals.map(arrival => Event.sample(arrival)))
+}
+
+fn expect_events_as_modeled(take history: History, kind: Kind, events: [Event]) {
   signal = signal_of(kind)
-  var expected = Model(kind)
-  for arrival in arrivals {
+  var expected = Model(kind), end = 0
+  for event in events {
     before = rows_of(history)
-    outcome = history.add(signal, arrival)
-    expect outcome == expected.add(arrival)
-    expect outcome == :added or rows_of(history) == before
+    match event {
+      :sample(arrival) => {
+        outcome = history.add(signal, arrival)
+        expect outcome == expected.add(arrival)
+        expect outcome == :added or rows_of(history) == before
+        end = max(end, arrival.time)
+      }
+      :change(change) => {
+        expect history.retune(signal, change) == expected.retune(change)
+        expect rows_of(history) == before
+      }
+    }
+
     expect kept_points(history, signal) == expected.lines().flat_map(line => line)
   }
 
-  for time in 0..(arrivals.map(arrival => arrival.time).max() else 0) + 2 {
+  for time in 0..end + 2 {
     expect history.reading_at(signal, time) == expected.reading_at(time)
   }
 }
@@ -248,4 +262,63 @@ test "a sample at the end of time rules out every change, but only for its own s
   _ = history.add(signal_of(:analog(1), 1), Sample { ..sample(1, :good(0)), time: units.max_time })
   expect not history.retune(signal_of(:analog(1), 1), last)
   expect history.retune(signal_of(:analog(1), each(0, 2)), last)
+}
+
+// Samples that are late, or newest first, or contradicted, with changes among them.
+fn eventful(edit rng: random.Rng, kind: Kind) -> List<Event> {
+  sent = plant.generate(edit rng, kind)
+  var arrivals = if rng.below(2) == 0 {
+    plant.transmit(edit rng, sent)
+  } else {
+    plant.spread(edit rng, sent)
+  }
+
+  if rng.below(2) == 0 { arrivals = plant.contradict(edit rng, arrivals) }
+  plant.retune(edit rng, arrivals)
+}
+
+test "samples and changes, in any order, leave the model's verdicts, points and curve" (
+  seed: u32,
+  tolerance: SmallTolerance,
+) {
+  kind = Kind.analog(tolerance)
+  var rng = random.new(seed)
+  events = eventful(edit rng, kind)
+  expect_events_as_modeled(plant.surroundings(edit rng, kind), kind, events)
+}
+
+// This shares nothing with the model.
+test "each sample stays within the tolerance that it arrived under, which never changes" (
+  seed: u32,
+  tolerance: SmallTolerance,
+) {
+  signal = signal_of(:analog(tolerance))
+  var rng = random.new(seed), history = History(), promised = List<(Point, Change)>()
+  for event in eventful(edit rng, signal.definition.kind) {
+    match event {
+      :change(change) => _ = history.retune(signal, change)
+      :sample(arrival) => if history.add(signal, arrival) is :added
+          and arrival.point() is some(point) {
+        promised.push((point, history.tolerances.in_force(signal, point.time)))
+      }
+    }
+  }
+
+  for (point, change) in promised {
+    expect history.tolerances.in_force(signal, point.time) == change
+    expect history.reading_at(signal, point.time) is some(:good(drawn))
+      and (drawn - point.value).abs() <= change.tolerance
+  }
+}
+
+test "a change keeps the samples on either side, even if it leaves the tolerance as it was" {
+  signal = signal_of(:analog(1))
+  var history = History()
+  expect history.retune(signal, Change { time: each(7, 8), tolerance: each(0, 1, 2) })
+  for number in each([1, 2, 3, 4, 5, 6], [6, 5, 4, 3, 2, 1], [1, 2, 4, 5, 6, 3]) {
+    expect history.add(signal, sample(number, :good(0))) == :added
+  }
+
+  expect kept_points(history, signal).map(point => point.time / 2) == [1, 3, 4, 6]
+  expect history.reading_at(signal, 7) == :good(0)
 }

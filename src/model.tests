@@ -5,17 +5,35 @@ import ./samples { Outcome, Reading, Sample }
 import ./segment { Point }
 import ./signals { Kind }
 import ./slow
+import ./tolerances { Change }
 import ./units { Time }
 
 pub type Model {
   kind: Kind,
-  added: List<Sample> = [],  // in order of time
+  pub readonly changes: List<Change>,  // in order of time, from 0
+  added: List<Sample> = [],            // in order of time
   dropped: Set<Time> = Set(),
   reached_back: Set<Time> = Set(),  // the samples that an analog line grew backward to
   grown_from: Set<Time> = Set(),    // those that it began to grow backward from, which stay
 }
 
-pub fn Model.new(kind: Kind) -> Model { Model { kind } }
+pub fn Model.new(kind: Kind) -> Model {
+  Model { kind, changes: [Change { time: 0, tolerance: kind.tolerance() }] }
+}
+
+pub fn Model.retune(edit self, change: Change) -> Bool {
+  if @changes.has(change) { return true }
+  if @added.any(sample => sample.time >= change.time) { return false }
+
+  @changes.retain(other => other.time != change.time)
+  @changes.push(change)
+  @changes.sort_by(other => other.time)
+  true
+}
+
+pub fn Model.change_at(self, time: Time) -> Change {
+  @changes.last_where(change => change.time <= time) else panic("there's one at time 0")
+}
 
 fn are_joined(earlier: Sample, later: Sample) -> Bool {
   are_neighbors(earlier, later)
@@ -43,6 +61,12 @@ pub fn Model.stretches(self) -> List<List<Sample>> {
 
 fn Model.stretch_at(self, time: Time) -> List<Sample>? {
   @stretches().first_where(stretch => stretch[0].time <= time <= stretch[stretch.size - 1].time)
+}
+
+// The good samples of a stretch that lie between the same two changes as `time`.
+fn Model.part_at(self, time: Time) -> List<Point> {
+  line = points_of(@stretch_at(time) else panic("a sample has that time"))
+  line.filter(point => @change_at(point.time) == @change_at(time))
 }
 
 fn Model.kept(self, points: [Point]) -> List<Point> {
@@ -74,10 +98,8 @@ pub fn Model.add(edit self, sample: Sample) -> Outcome {
   at = @added.count(earlier => earlier.time < sample.time)
   @added.insert(at, sample)
 
-  if @kind is :analog(tolerance)
-      and @stretch_at(sample.time) is some(stretch)
-      and stretch[0] == sample {
-    @reach_back(points_of(stretch), tolerance)
+  if @kind is :analog(_) and @stretch_at(sample.time) is some(stretch) and stretch[0] == sample {
+    @reach_back(@part_at(sample.time), @change_at(sample.time).tolerance)
     return :added
   }
 
@@ -89,8 +111,9 @@ pub fn Model.add(edit self, sample: Sample) -> Outcome {
 }
 
 fn Model.agrees_with(self, sample: Sample) -> Bool {
+  tolerance = @change_at(sample.time).tolerance
   match (@kind, @reading_at(sample.time), sample.reading) {
-    (:analog(tolerance), some(:good(drawn)), :good(value)) =>
+    (:analog(_), some(:good(drawn)), :good(value)) =>
       value - tolerance <= drawn <= value + tolerance
     (_, drawn, reading) => drawn == reading
   }
@@ -112,16 +135,16 @@ fn Model.reach_back(edit self, line: [Point], tolerance: Int) {
   }
 }
 
-// Drops the point at `time` if it's inside a line, and the line can do without it.
+// Drops the point at `time` if it's inside a part of a line, and that can do without it.
 fn Model.reconsider(edit self, time: Time) {
   if @grown_from.has(time) { return }
-  line = points_of(@stretch_at(time) else panic("a sample has that time"))
+  line = @part_at(time)
   at = line.find_where(point => point.time == time) else return
   from = @kept(line[..at]).last() else return
   to = line.get(at + 1) else return
   is_needed = match @kind {
-    :analog(tolerance) => line[..=at].any(passed => {
-      passed.time > from.time and slow.strays(from, to, passed, tolerance)
+    :analog(_) => line[..=at].any(passed => {
+      passed.time > from.time and slow.strays(from, to, passed, @change_at(time).tolerance)
     })
     :switch => line[at].value != line[at - 1].value
   }

@@ -4,6 +4,7 @@ import random
 import ./history { History }
 import ./samples { Boot, Reading, Sample }
 import ./signals { Definition, Kind, Signal }
+import ./tolerances { Change }
 import ./units { Time }
 
 const max_silence = 6
@@ -100,6 +101,21 @@ pub fn contradict(edit rng: random.Rng, take arrivals: List<Sample>) -> List<Sam
   }
 
   arrivals
+}
+
+pub type Event = sample(Sample) | change(Change)
+
+// Slips in changes of tolerance, on and between the samples' times. Many are planned before any
+// sample arrives, and the rest come at any moment, so some of them are too late.
+pub fn retune(edit rng: random.Rng, arrivals: [Sample]) -> List<Event> {
+  var events = arrivals.map(sample => Event.sample(sample))
+  for _ in 0..=rng.below(arrivals.size / 2 + 1) {
+    near = rng.choice(arrivals)?.time else 0
+    change = Change { time: max(near + rng.below(5) - 2, 0), tolerance: 4 * rng.below(4) }
+    events.insert(if rng.below(2) == 0 { 0 } else { rng.below(events.size + 1) }, :change(change))
+  }
+
+  events
 }
 
 // A history of just the signals on either side, which mustn't show through.

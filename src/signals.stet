@@ -20,6 +20,11 @@ pub fn Kind.tolerance(self) -> Tolerance {
   }
 }
 
+// A switch has no tolerance to change.
+pub fn Kind.tuned_to(self, tolerance: Tolerance) -> Kind {
+  if self is :switch { :switch } else { :analog(tolerance) }
+}
+
 // The redrawn value at a time between two neighboring points.
 pub fn Kind.redraw(self, from: Point, to: Point, time: Time) -> Value {
   require from.time <= time <= to.time

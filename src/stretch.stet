@@ -11,6 +11,7 @@ import ./samples { Sample, gap_between }
 import ./segment { Point, is_near }
 import ./signals { Definition, Kind, Signal }
 import ./timeline { Timeline, is_vacant }
+import ./tolerances { Change }
 import ./units { Time, Value }
 
 pub type Stretch {
@@ -41,8 +42,15 @@ pub data Joint { stretch: Stretch, keep: Point? = none, drop: Time? = none }
 // Which way a line is growing: `:backward` if the later of two stretches was there first.
 pub type Growth = forward | backward
 
-// Joins this stretch to the next, or returns none if the line has to break between them.
-pub fn Stretch.join(self, later: Stretch, definition: Definition, growth: Growth) -> Joint? {
+// Joins this stretch to the next, or returns none if the line has to break between them. `change`
+// is the one that's in force where the later stretch starts.
+pub fn Stretch.join(
+  self,
+  later: Stretch,
+  definition: Definition,
+  change: Change,
+  growth: Growth,
+) -> Joint? {
   require @last.time < later.first.time
 
   // **Gaps.** Stretches join exactly when nothing lies between them, and their quality is the same.
@@ -81,7 +89,12 @@ pub fn Stretch.join(self, later: Stretch, definition: Definition, growth: Growth
   stretch = Stretch { ..later, first: @first, back_door: @back_door }
   seam = later.first.point() else return Joint { stretch }
   var compressor = @compressor else panic("both stretches are good")
-  if growth is :backward and @first == @last and definition.kind is :analog(tolerance) {
+
+  // No door swings across a change, so each has one tolerance for all of its samples.
+  if @last.time < change.time { return Joint { stretch, keep: compressor.tip() } }
+
+  kind = definition.kind.tuned_to(change.tolerance)
+  if growth is :backward and @first == @last and kind is :analog(tolerance) {
     start = compressor.tip()
     swung = later.back_door?.swing_to(start)
     return Joint {
@@ -91,7 +104,7 @@ pub fn Stretch.join(self, later: Stretch, definition: Definition, growth: Growth
     }
   }
 
-  keep = compressor.add(definition.kind, seam)
+  keep = compressor.add(kind, seam)
   if later.first == later.last {
     return Joint { stretch: Stretch { ..stretch, compressor }, keep }
   }

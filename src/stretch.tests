@@ -2,20 +2,22 @@ import ./samples { Number, Reading }
 
 const steam = Definition { kind: :analog(1), max_silence: 15 }
 const pump = Definition { kind: :switch, max_silence: 15 }
+const unchanged = Change { time: 0, tolerance: 1 }
 
 fn sample(number: Number, reading: Reading) -> Sample {
   Sample { boot: 1, number, time: number * 10, reading }
 }
 
 fn joined(definition: Definition, earlier: Stretch, later: Stretch) -> Joint {
-  earlier.join(later, definition, :forward) else panic("they're neighbors")
+  earlier.join(later, definition, unchanged, :forward) else panic("they're neighbors")
 }
 
 test "a line breaks at a missing number, a restart, a silence or a change of quality" {
   start = Stretch(sample(1, :good(0)))
   next = sample(2, :good(0))
   growth = each(Growth.all)
-  expect start.join(Stretch(Sample { ..next, time: 25 }), steam, growth) is not none
+  change = each(unchanged, Change { time: 15, tolerance: 2 })
+  expect start.join(Stretch(Sample { ..next, time: 25 }), steam, change, growth) is not none
 
   stranger = each(
     Sample { ..next, number: 3 },
@@ -25,7 +27,7 @@ test "a line breaks at a missing number, a restart, a silence or a change of qua
     Sample { ..next, reading: :uncertain },
     Sample { ..next, reading: :bad },
   )
-  expect start.join(Stretch(stranger), steam, growth) is none
+  expect start.join(Stretch(stranger), steam, change, growth) is none
 }
 
 test "a switch keeps the point where it resumed only if that was a change" {
