@@ -8,6 +8,7 @@ import ./segment { Point }
 import ./signals { Signal }
 import ./state { State }
 import ./thinning { Thinning, estimate_tolerance }
+import ./tolerances { Change }
 import ./units { Interval, Period, Time, Tolerance, format }
 
 pub const default_page_size = 10_000
@@ -172,17 +173,40 @@ fn report_average(history: History, signal: Signal, period: Period) -> Text {
 // only the extra tolerance, which would keep every original sample within `looser`. `estimate` uses
 // more, since a sample's two errors seldom add up in full, and promises nothing.
 fn report_savings(history: History, signal: Signal, period: Period, looser: Tolerance) -> Text {
-  :analog(tolerance) = signal.definition.kind else fail Rejection.switch
-  if looser < tolerance { fail Rejection.tighter }
+  if signal.definition.kind is :switch { fail Rejection.switch }
+  if has_tolerance_over(history, signal, period, looser) { fail Rejection.tighter }
 
-  var kept = 0, safe = Thinning(looser - tolerance)
-  var estimate = Thinning(estimate_tolerance(tolerance, looser))
+  // Each line is cut into parts at the changes. This is when the next part starts.
+  var next_part: Time? = 0
+  var kept = 0, safe = Thinning(), estimate = Thinning()
   history.visit_points(signal, period, (point, starts_line) => {
+    starts_part = next_part is some(time) and time <= point.time
+    if starts_part {
+      next_part = history.tolerances.after(signal, point.time)?.time
+      own = history.tolerances.in_force(signal, point.time).tolerance
+
+      // Only a point beyond the period can have more. It's alone in its part, so it isn't thinned.
+      if own <= looser {
+        safe.set_tolerance(looser - own)
+        estimate.set_tolerance(estimate_tolerance(own, looser))
+      }
+    }
+
     kept += 1
-    safe.add(point, starts_line)
-    estimate.add(point, starts_line)
+    safe.add(point, starts_line or starts_part)
+    estimate.add(point, starts_line or starts_part)
     :go_on
   })
 
   "OK kept {kept} safe {safe.count} estimate {estimate.count}"
+}
+
+fn has_tolerance_over(history: History, signal: Signal, period: Period, limit: Tolerance) -> Bool {
+  var next: Change? = history.tolerances.in_force(signal, period.from)
+  while next is some(change) and change.time <= period.to {
+    if change.tolerance > limit { return true }
+    next = history.tolerances.after(signal, change.time)
+  }
+
+  false
 }

@@ -381,6 +381,10 @@ fn twins(seed: u32, kind: Kind) -> Twins {
     edges.extend([max(sample.time - 1, 0), sample.time, sample.time + 1])
   }
 
+  Twins { history, signal, model: expected, periods: periods_between(edit rng, edges) }
+}
+
+fn periods_between(edit rng: random.Rng, edges: [Int]) -> List<Period> {
   var periods: List<Period> = [Period { from: 0, to: edges.max() else 0 }]
   for _ in 0..12 {
     (a, b) = (edges[rng.below(edges.size)], edges[rng.below(edges.size)])
@@ -388,7 +392,7 @@ fn twins(seed: u32, kind: Kind) -> Twins {
     periods.push(Period { from: a, to: a + rng.below(3) })
   }
 
-  Twins { history, signal, model: expected, periods }
+  periods
 }
 
 // Follows a listing from page to page, as README.md tells a client to.
@@ -570,5 +574,88 @@ test "AVERAGE is the exact average of the model's lines, to the nearest milliont
   for period in both.periods {
     expect report_average(both.history, both.signal, period)
       == expected_average(both.model, kind, period)
+  }
+}
+
+// ## Changes of tolerance
+
+// Like `twins`, for a signal that's retuned as its samples arrive. A period's edges may also be on
+// a change or just beside one.
+fn retuned_twins(seed: u32) -> Twins {
+  kind = Kind.analog(4)
+  var rng = random.new(seed), expected = Model(kind), edges: List<Int> = [0]
+  var history = plant.surroundings(edit rng, kind)
+  signal = plant.signal_of(kind)
+  sent = plant.generate(edit rng, kind)
+  transmitted = plant.transmit(edit rng, sent)
+  for event in plant.retune(edit rng, transmitted) {
+    time = match event {
+      :sample(sample) => {
+        expect history.add(signal, sample) == expected.add(sample)
+        sample.time
+      }
+      :change(change) => {
+        expect history.retune(signal, change) == expected.retune(change)
+        change.time
+      }
+    }
+
+    edges.extend([max(time - 1, 0), time, time + 1])
+  }
+
+  Twins { history, signal, model: expected, periods: periods_between(edit rng, edges) }
+}
+
+fn expected_changes(expected: Model, period: Period) -> List<Change> {
+  [expected.change_at(period.from)]
+    + expected.changes.filter(change => period.from < change.time <= period.to)
+}
+
+// The points that POINTS lists, in a list for each part of a line, with that part's tolerance.
+fn expected_parts(expected: Model, period: Period) -> List<(Tolerance, List<Point>)> {
+  var parts = List<(Tolerance, List<Point>)>(), previous: Change? = none
+  for row in expected_points(expected, period) {
+    point = Point { time: time_in(row, 0), value: time_in(row, 1) }
+    change = expected.change_at(point.time)
+    if row.ends_with("start") or previous != change { parts.push((change.tolerance, [])) }
+    parts[parts.size - 1].1.push(point)
+    previous = change
+  }
+
+  parts
+}
+
+test "SAVINGS thins each part by its own tolerance, and `safe` leaves every sample near enough" (
+  seed: u32,
+) {
+  both = retuned_twins(seed)
+  samples = both.model.stretches().flat_map(stretch => stretch).filter_map(added => added.point())
+  for period in both.periods {
+    loosest = expected_changes(both.model, period).map(change => change.tolerance).max() else 0
+    if loosest > 0 {
+      expect report_savings(both.history, both.signal, period, loosest - 1) fails Rejection.tighter
+    }
+
+    parts = expected_parts(both.model, period)
+    for asked in [loosest, loosest + 3] {
+      var safe_lines = List<List<Point>>(), estimate = 0
+      for (own, part) in parts {
+        if part.size == 1 {
+          safe_lines.push(part)
+          estimate += 1
+        } else {
+          safe_lines.push(slow.compress(asked - own, part))
+          estimate += slow.compress((asked * asked - own * own).isqrt(), part).size
+        }
+      }
+
+      for sample in samples.filter(point => period.from <= point.time <= period.to) {
+        expect safe_lines.any(line => passes_within(line, sample, asked))
+      }
+
+      (kept, safe) = (parts.sum(part => part.1.size), safe_lines.sum(line => line.size))
+      expect report_savings(both.history, both.signal, period, asked)
+        == "OK kept {kept} safe {safe} estimate {estimate}"
+    }
   }
 }

@@ -6,4 +6,4 @@ pub type Rejection =
   | exists     // The signal already has a different definition.
   | full       // There's no room for another signal.
   | switch     // A switch has no tolerance to loosen.
-  | tighter    // The tolerance is tighter than the signal's own.
+  | tighter    // The tolerance is tighter than one that the signal has in that period.

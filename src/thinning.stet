@@ -4,12 +4,15 @@ import ./segment { Point }
 import ./units { Tolerance }
 
 pub type Thinning {
-  tolerance: Tolerance,
+  tolerance: Tolerance = 0,
   line: Compressor? = none,
   pub readonly count: Size = 0,  // This includes the end of the current line.
 }
 
-pub fn Thinning.new(tolerance: Tolerance) -> Thinning { Thinning { tolerance } }
+pub fn Thinning.new() -> Thinning { Thinning {} }
+
+// This is for the lines that start from now on.
+pub fn Thinning.set_tolerance(edit self, tolerance: Tolerance) { @tolerance = tolerance }
 
 pub fn Thinning.add(edit self, point: Point, starts_line: Bool) {
   if not starts_line and edit @line is some(line) {
