@@ -298,6 +298,14 @@ pub fn History.visit_stretches(self, signal: Signal, period: Period, visit: fn(S
   }
 }
 
+// Visits, in order, the change that's in force as a period starts, and each later one in it.
+pub fn History.visit_changes(self, signal: Signal, period: Period, visit: fn(Change) -> Visit) {
+  var next: Change? = @tolerances.in_force(signal, period.from)
+  while next is some(change) and change.time <= period.to and visit(change) is :go_on {
+    next = @tolerances.after(signal, change.time)
+  }
+}
+
 // The stretch's latest row in `points` that isn't after `time`.
 fn History.point_through(self, signal: Signal, stretch: Stretch, time: Time) -> Point? {
   (at, value) = try timeline.last(@points, signal.id, stretch.first.time, time)

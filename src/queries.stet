@@ -8,7 +8,6 @@ import ./segment { Point }
 import ./signals { Signal }
 import ./state { State }
 import ./thinning { Thinning, estimate_tolerance }
-import ./tolerances { Change }
 import ./units { Interval, Period, Time, Tolerance, format }
 
 pub const default_page_size = 10_000
@@ -25,6 +24,7 @@ pub fn answer(state: State, query: Query, page_size: Int = default_page_size) ->
         :points => list_points(state.history, signal, period, page)
         :curve(step) => list_curve(state.history, signal, period, step, page)
         :gaps => list_gaps(state.history, signal, period, page)
+        :tolerances => list_tolerances(state.history, signal, period, page)
         :average => report_average(state.history, signal, period)
         :savings(looser) => report_savings(state.history, signal, period, looser)
       }
@@ -50,13 +50,15 @@ fn Page.reply(self, next: Str? = none) -> Text {
 fn list_signals(state: State, from: Str, take page: Page) -> Text {
   for row in state.signals.all().from(from) {
     if page.is_full() { return page.reply(row.key()) }
-    definition = row.value().definition
+    signal = row.value()
+    definition = signal.definition
     kind = match definition.kind {
       :analog(tolerance) => "analog {format(tolerance)}"
       :switch => "switch"
     }
 
-    page.rows.push("{row.key()} {kind} {format(definition.max_silence)}")
+    mark = if state.history.tolerances.is_retuned(signal) { " retuned" } else { "" }
+    page.rows.push("{row.key()} {kind} {format(definition.max_silence)}{mark}")
   }
 
   page.reply()
@@ -152,6 +154,23 @@ fn describe(gap: Gap?) -> Text {
   }
 }
 
+fn list_tolerances(history: History, signal: Signal, period: Period, take page: Page) -> Text {
+  if signal.definition.kind is :switch { fail Rejection.switch }
+
+  var next: Text? = none
+  history.visit_changes(signal, period, change => {
+    if page.is_full() {
+      next = format(change.time)
+      return :stop
+    }
+
+    page.rows.push("{format(change.time)} {format(change.tolerance)}")
+    :go_on
+  })
+
+  page.reply(next)
+}
+
 // ## Summaries
 
 fn report_average(history: History, signal: Signal, period: Period) -> Text {
@@ -174,7 +193,13 @@ fn report_average(history: History, signal: Signal, period: Period) -> Text {
 // more, since a sample's two errors seldom add up in full, and promises nothing.
 fn report_savings(history: History, signal: Signal, period: Period, looser: Tolerance) -> Text {
   if signal.definition.kind is :switch { fail Rejection.switch }
-  if has_tolerance_over(history, signal, period, looser) { fail Rejection.tighter }
+  var is_tighter = false
+  history.visit_changes(signal, period, change => {
+    is_tighter = looser < change.tolerance
+    if is_tighter { :stop } else { :go_on }
+  })
+
+  if is_tighter { fail Rejection.tighter }
 
   // Each line is cut into parts at the changes. This is when the next part starts.
   var next_part: Time? = 0
@@ -199,14 +224,4 @@ fn report_savings(history: History, signal: Signal, period: Period, looser: Tole
   })
 
   "OK kept {kept} safe {safe.count} estimate {estimate.count}"
-}
-
-fn has_tolerance_over(history: History, signal: Signal, period: Period, limit: Tolerance) -> Bool {
-  var next: Change? = history.tolerances.in_force(signal, period.from)
-  while next is some(change) and change.time <= period.to {
-    if change.tolerance > limit { return true }
-    next = history.tolerances.after(signal, change.time)
-  }
-
-  false
 }

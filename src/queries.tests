@@ -4,6 +4,7 @@ import ./model { Model }
 import ./plant { Plant }
 import ./signals { Definition, Kind }
 import ./slow
+import ./tolerances { Change }
 import ./units { one }
 
 fn add_lines(edit state: State, lines: [Str], boot: Int = 1) {
@@ -609,6 +610,37 @@ fn retuned_twins(seed: u32) -> Twins {
 fn expected_changes(expected: Model, period: Period) -> List<Change> {
   [expected.change_at(period.from)]
     + expected.changes.filter(change => period.from < change.time <= period.to)
+}
+
+test "TOLERANCES lists each change once, over any period and in pages of any size" (
+  seed: u32,
+  size: PageSize,
+) {
+  both = retuned_twins(seed)
+  for period in both.periods {
+    rows = all_pages(period, size, (rest, page) => {
+      list_tolerances(both.history, both.signal, rest, page)
+    })
+
+    changes = expected_changes(both.model, period)
+    expect rows == changes.map(change => "{format(change.time)} {format(change.tolerance)}")
+  }
+}
+
+test "SIGNALS says `retuned` unless a signal's only change is its defined tolerance at time 0" {
+  var state = state_with([])
+  (plain, retuned) = ("steam analog 0.5 60", "steam analog 0.5 60 retuned")
+  for (time, tolerance, row) in [
+    (0, one / 2, plain),
+    (0, one, retuned),
+    (0, one / 2, plain),
+    (1, one / 2, retuned),
+    (0, one, retuned),
+    (0, one / 2, retuned),
+  ] {
+    state.retune("steam", Change { time, tolerance })
+    expect ask(state, "SIGNALS") == ["OK 2", "pump switch 60", row]
+  }
 }
 
 // The points that POINTS lists, in a list for each part of a line, with that part's tolerance.

@@ -3,11 +3,19 @@ must not panic
 
 import ./rejection { Rejection }
 import ./signals { Definition, Kind, Name }
+import ./tolerances { Change }
 import ./units { Interval, Period, Time, Tolerance }
 
-pub type Request = define(Name, Definition) | query(Query)
+pub type Request = define(Name, Definition) | retune(Name, Change) | query(Query)
 pub type Query = signals(from: Text) | about(Name, Period, Question)
-pub type Question = points | curve(step: Interval) | gaps | average | savings(looser: Tolerance)
+
+pub type Question =
+  | points
+  | curve(step: Interval)
+  | gaps
+  | tolerances
+  | average
+  | savings(looser: Tolerance)
 
 pub fn parse(line: [u8]) -> Request fails Rejection {
   words = (line.utf8() else fail :command).words().list()
@@ -15,8 +23,10 @@ pub fn parse(line: [u8]) -> Request fails Rejection {
   arguments = words[1..]
   request = match command {
     "DEFINE" => parse_define(arguments)
+    "RETUNE" => parse_retune(arguments)
     "SIGNALS" => parse_signals(arguments)
-    "POINTS" | "CURVE" | "GAPS" | "AVERAGE" | "SAVINGS" => parse_question(command, arguments)
+    "POINTS" | "CURVE" | "GAPS" | "TOLERANCES" | "AVERAGE" | "SAVINGS" =>
+      parse_question(command, arguments)
     else => fail :command
   }
 
@@ -34,6 +44,12 @@ fn parse_define(arguments: [Str]) -> Request? {
   :define(try Name.of(name), Definition { kind, max_silence: try parse_interval(silence) })
 }
 
+fn parse_retune(arguments: [Str]) -> Request? {
+  [name, from, tolerance] = arguments else return none
+  change = Change { time: try parse_time(from), tolerance: try parse_tolerance(tolerance) }
+  :retune(try Name.of(name), change)
+}
+
 fn parse_signals(arguments: [Str]) -> Request? {
   match arguments {
     [] => :query(:signals(""))
@@ -48,6 +64,7 @@ fn parse_question(command: Str, arguments: [Str]) -> Request? {
     ("POINTS", []) => :points
     ("CURVE", [step]) => :curve(try parse_interval(step))
     ("GAPS", []) => :gaps
+    ("TOLERANCES", []) => :tolerances
     ("AVERAGE", []) => :average
     ("SAVINGS", [looser]) => :savings(try parse_tolerance(looser))
     else => return none
@@ -57,10 +74,12 @@ fn parse_question(command: Str, arguments: [Str]) -> Request? {
 }
 
 fn parse_period(from_word: Str, to_word: Str) -> Period? {
-  from = try Time.of(try units.parse(from_word))
-  to = try Time.of(try units.parse(to_word))
+  from = try parse_time(from_word)
+  to = try parse_time(to_word)
   if from <= to { Period { from, to } } else { none }
 }
+
+fn parse_time(word: Str) -> Time? { Time.of(try units.parse(word)) }
 
 fn parse_tolerance(word: Str) -> Tolerance? { Tolerance.of(try units.parse(word)) }
 

@@ -5,6 +5,7 @@ import ./history { History, signal_is_undisturbed }
 import ./rejection { Rejection }
 import ./samples { Outcome, Sample }
 import ./signals { Definition, Name, Signal }
+import ./tolerances { Change }
 
 const max_signals = 100_000
 
@@ -80,6 +81,12 @@ pub fn State.define(edit self, name: Name, definition: Definition) {
 
   if @signals.size() >= @signals.max_rows { fail Rejection.full }
   @signals.insert(name, Signal { id: @signals.size(), definition })
+}
+
+pub fn State.retune(edit self, name: Name, change: Change) {
+  signal = @signals.get(name) else fail Rejection.undefined
+  if signal.definition.kind is :switch { fail Rejection.switch }
+  if not @history.retune(signal, change) { fail Rejection.recorded }
 }
 
 // Returns none if the signal isn't defined.

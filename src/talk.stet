@@ -43,6 +43,10 @@ fn respond(line: [u8]) -> Text {
       database.change(rules.no_caller(), (state, _) => state.define(name, definition))
       "OK"
     }
+    :retune(name, change) => {
+      database.change(rules.no_caller(), (state, _) => state.retune(name, change))
+      "OK"
+    }
     :query(query) => store.read_state(database.state(), state => queries.answer(state, query))
   }
 }
