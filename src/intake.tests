@@ -5,7 +5,8 @@ import ./samples { Reading, Sample }
 import ./segment { Point }
 import ./signals { Definition }
 import ./slow
-import ./units { format }
+import ./tolerances { Change }
+import ./units { format, one }
 
 fn state_with(definition: Str) -> State {
   :define(name, defined) = requests.parse("DEFINE {definition}") else panic("it's a definition")
@@ -80,6 +81,20 @@ test "a line that's stretched at both ends stays near the samples in its middle"
   expect -100_000 <= drawn_at(state, "both", 40) <= 1_900_000
 }
 
+test "a flat line keeps the samples beside a change, and at most two more newest first" {
+  lines = List.filled_by(300, i => "level {i + 1} {10 * (i + 1)} 5 good")
+  var in_order = state_with("level analog 0.5 60")
+  in_order.retune("level", Change { time: 2000 * one, tolerance: one })
+  var backward = copy in_order
+  send(edit in_order, lines)
+  send_newest_first(edit backward, lines, each(1, 10))
+
+  expected: List<Text> = ["10 5 start", "1990 5 joined", "2000 5 joined", "3000 5 joined"]
+  points = ask(backward, "POINTS level 0 9999")[1..]
+  expect ask(in_order, "POINTS level 0 9999")[1..] == expected
+  expect expected.all(point => points.has(point)) and points.size <= 6
+}
+
 // ## Backlogs of any size, in batches of any size
 
 type SmallTolerance = Int where 0 <= it <= 12
@@ -123,6 +138,11 @@ test "on a straight line, a backlog that comes newest first costs at most two mo
   }
 
   var in_order = state_with("ramp analog {tolerance} 60")
+  for _ in 0..each(0, 12) {
+    change = Change { time: rng.below(time + 1) * one, tolerance: rng.below(3) * one }
+    in_order.retune("ramp", change)
+  }
+
   var backward = copy in_order
   send(edit in_order, lines)
   send(edit backward, lines[..before])

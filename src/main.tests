@@ -452,3 +452,39 @@ test "RETUNE and TOLERANCES check their arguments first, and then their signal" 
     }
   })
 }
+
+// This runs many times, each with a different fault inside `simulate`.
+test "whatever fails, a change that was answered OK is kept, and any other can be sent again" {
+  is_repeated = each(false, true)
+  with_server(() => {
+    expect ask("DEFINE oil analog 0.5 60", "before") == "OK"
+    var reply = simulate(() => ask("RETUNE oil 45 2", "first"))
+    if is_repeated {
+      reply = ask("RETUNE oil 45 2", "again")
+      expect reply == "OK"
+    }
+
+    power_loss()
+    start([])
+    listed = ask("TOLERANCES oil 0 99")
+    expect listed == "OK 2\n0 0.5\n45 2" or (listed == "OK 1\n0 0.5" and reply != "OK")
+  })
+}
+
+test "when changes race with samples, those that are answered OK are the ones that apply" {
+  with_server(() => {
+    expect ask("DEFINE oil analog 0.5 60") == "OK"
+    replies = simulate(only: [], () => tasks.map_index(3, i => {
+      if i == 0 { send(zigzag("oil", [1, 2, 3])) } else { ask("RETUNE oil 5 2", "engineer-{i}") }
+    }))
+
+    // Once either engineer's change stands, the other's is a repeat.
+    expect replies is ["ACK 1 aaa", "OK", "OK"] | ["ACK 1 aaa", "ERR recorded", "ERR recorded"]
+    expect (ask("TOLERANCES oil 0 99"), ask("POINTS oil 0 99"))
+      == if replies[1] == "OK" {
+        ("OK 2\n0 0.5\n5 2", "OK 2\n10 0 start\n30 0 joined")
+      } else {
+        ("OK 1\n0 0.5", "OK 3\n10 0 start\n20 1 joined\n30 0 joined")
+      }
+  })
+}

@@ -84,12 +84,12 @@ def deliver(controller, batch_id, datagram):
     raise AssertionError("the batch was never acknowledged")
 
 
-def check(name, samples):
-    tolerance = TOLERANCES[name]
+def check(name, samples, tolerance_at):
     points = [(int(time), int(value), mark) for time, value, mark in all_pages("POINTS", name)]
     times = [time for time, _, _ in points]
     good = {sample.time: sample.value for sample in samples if sample.quality == "good"}
     for time, value in good.items():
+        tolerance = tolerance_at(time)
         at = bisect.bisect_left(times, time)
         (t0, v0, _), (t1, v1, mark) = points[at - 1], points[at]
         if time == t1:
@@ -117,6 +117,23 @@ def check_backlog():
     assert times == [START, END - 1899, END], times
 
 
+def check_retuned():
+    """A signal has more changes than fit on a page, and half of its samples come newest first."""
+    samples = generate("steam")
+    starts = [0, *range(START + 1, START + 10_500), *range(START + 10_500, END, 500)]
+    changes = [(time, (20, 0, 5, 60)[i % 4]) for i, time in enumerate(starts)]
+    ask("DEFINE tuned analog 1 60")
+    with ThreadPoolExecutor(16) as pool:
+        list(pool.map(lambda change: ask("RETUNE tuned %d %d" % change), changes))
+    assert [tuple(map(int, row)) for row in all_pages("TOLERANCES", "tuned")] == changes
+
+    batches = [samples[i : i + 1900] for i in range(0, len(samples), 1900)]
+    send("tuned", batches[:8] + batches[8:][::-1])
+    kept = check("tuned", samples, lambda time: changes[bisect.bisect(starts, time) - 1][1])
+    header, _ = ask(f"SAVINGS tuned {START} {END} 60")
+    assert 10_000 < int(header[4]) < int(header[2]) == kept < SAMPLES * 2 / 3, header
+
+
 def main():
     samples = {name: generate(name) for name in TOLERANCES}
     batches = {
@@ -135,9 +152,10 @@ def main():
             server = start_server()
             list(pool.map(lambda name: send(name, batches[name][::-1]), batches))
 
-        kept = {name: check(name, series) for name, series in samples.items()}
+        kept = {name: check(name, samples[name], lambda _: TOLERANCES[name]) for name in samples}
         assert kept["steam"] < SAMPLES / 50, kept
         check_backlog()
+        check_retuned()
         server.terminate()
         assert server.wait(timeout=20) == 0
     finally:
