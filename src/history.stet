@@ -11,7 +11,7 @@ import ./stretch {
   stretch_is_undisturbed,
 }
 import ./timeline { is_vacant }
-import ./tolerances { Change, Tolerances }
+import ./tolerances { Change, Span, Tolerances }
 import ./units { Period, Time, Value }
 
 type Key = (Size, Time)  // a signal's id, and a time
@@ -100,10 +100,11 @@ pub fn History.add(edit self, signal: Signal, sample: Sample) -> Outcome {
       and bookmarked.spans(sample.time)
   }
 
+  span = @tolerances.turn_to(signal, sample.time)
   earlier = @stretch_through(signal, sample.time)
   if earlier is some(around) and sample.time <= around.last.time {
     @bookmark(signal, around)
-    return if @accounts_for(signal, around, sample) { :repeated } else { :conflicting }
+    return if @accounts_for(signal, span, around, sample) { :repeated } else { :conflicting }
   }
 
   // The sample is in a gap, so no point lies between it and the stretch before.
@@ -122,7 +123,8 @@ pub fn History.add(edit self, signal: Signal, sample: Sample) -> Outcome {
     stretch.fits(@points, signal) and stretch.records(@points, signal, sample)
   }
 
-  if earlier is some(neighbor) and @join(signal, neighbor, stretch, :forward) is some(joined) {
+  if earlier is some(neighbor)
+      and @join(signal, span, neighbor, stretch, :forward) is some(joined) {
     stretch = joined
   }
 
@@ -138,7 +140,7 @@ pub fn History.add(edit self, signal: Signal, sample: Sample) -> Outcome {
     prove is_vacant(@points, signal.id, sample.time, neighbor.first.time - 1)
   }
 
-  if later is some(neighbor) and @join(signal, stretch, neighbor, :backward) is some(joined) {
+  if later is some(neighbor) and @join(signal, span, stretch, neighbor, :backward) is some(joined) {
     @stretches.remove((signal.id, neighbor.first.time))
     stretch = joined
   }
@@ -159,6 +161,7 @@ fn History.bookmark(edit self, signal: Signal, stretch: Stretch) {
 fn History.join(
   edit self,
   signal: Signal,
+  span: Span,
   earlier: Stretch,
   later: Stretch,
   growth: Growth,
@@ -171,8 +174,7 @@ fn History.join(
     joined.takes_over(earlier, later, old @points, @points, signal)
   }
 
-  change = @tolerances.in_force(signal, later.first.time)
-  joint = try earlier.join(later, signal.definition, change, growth)
+  joint = try earlier.join(later, signal.definition, span, growth)
   if joint.keep is some(point) { @points.put((signal.id, point.time), point.value) }
   if joint.drop is some(time) { @points.remove((signal.id, time)) }
 
@@ -184,13 +186,18 @@ fn History.join(
 
 // The original may have been dropped, so a repeat can't be compared with it. It passes for one
 // if its number has been seen, and it agrees with the curve.
-fn History.accounts_for(self, signal: Signal, stretch: Stretch, sample: Sample) -> Bool {
+fn History.accounts_for(
+  self,
+  signal: Signal,
+  span: Span,
+  stretch: Stretch,
+  sample: Sample,
+) -> Bool {
   if sample.boot != stretch.first.boot { return false }
   if sample.number < stretch.first.number or sample.number > stretch.last.number { return false }
 
   match (@reading_in(signal, stretch, sample.time), sample.reading) {
-    (:good(drawn), :good(value)) =>
-      (drawn - value).abs() <= @tolerances.in_force(signal, sample.time).tolerance
+    (:good(drawn), :good(value)) => (drawn - value).abs() <= span.change.tolerance
     (recorded, reading) => recorded == reading
   }
 }
@@ -198,7 +205,7 @@ fn History.accounts_for(self, signal: Signal, stretch: Stretch, sample: Sample) 
 // Returns false, and changes nothing, if the change comes too late for a sample that's recorded.
 pub fn History.retune(edit self, signal: Signal, change: Change) -> Bool {
   // A client that got no reply can send a change again, even after samples have come.
-  if @tolerances.in_force(signal, change.time) == change { return true }
+  if @tolerances.span_at(signal, change.time).change == change { return true }
 
   newest = @stretch_through(signal, units.max_time)
   if newest is some(stretch) and change.time <= stretch.last.time { return false }
@@ -300,9 +307,9 @@ pub fn History.visit_stretches(self, signal: Signal, period: Period, visit: fn(S
 
 // Visits, in order, the change that's in force as a period starts, and each later one in it.
 pub fn History.visit_changes(self, signal: Signal, period: Period, visit: fn(Change) -> Visit) {
-  var next: Change? = @tolerances.in_force(signal, period.from)
-  while next is some(change) and change.time <= period.to and visit(change) is :go_on {
-    next = @tolerances.after(signal, change.time)
+  var span = @tolerances.span_at(signal, period.from)
+  while visit(span.change) is :go_on and span.end < period.to {
+    span = @tolerances.span_at(signal, span.end + 1)
   }
 }
 

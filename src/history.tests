@@ -252,7 +252,7 @@ test "a change has to be later than the last sample, of any quality, unless it a
   expect history.retune(signal, Change { time: 0, tolerance: 1 })
   expect history.retune(signal, Change { time: 5, tolerance: 3 })
   expect history.retune(signal, Change { time: 11, tolerance: 2 })
-  expect [4, 5, 10, 11].map(time => Int(history.tolerances.in_force(signal, time).tolerance))
+  expect [4, 5, 10, 11].map(time => Int(history.tolerances.span_at(signal, time).change.tolerance))
     == [1, 3, 3, 2]
 }
 
@@ -299,13 +299,13 @@ test "each sample stays within the tolerance that it arrived under, which never 
       :change(change) => _ = history.retune(signal, change)
       :sample(arrival) => if history.add(signal, arrival) is :added
           and arrival.point() is some(point) {
-        promised.push((point, history.tolerances.in_force(signal, point.time)))
+        promised.push((point, history.tolerances.span_at(signal, point.time).change))
       }
     }
   }
 
   for (point, change) in promised {
-    expect history.tolerances.in_force(signal, point.time) == change
+    expect history.tolerances.span_at(signal, point.time).change == change
     expect history.reading_at(signal, point.time) is some(:good(drawn))
       and (drawn - point.value).abs() <= change.tolerance
   }

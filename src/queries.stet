@@ -201,14 +201,14 @@ fn report_savings(history: History, signal: Signal, period: Period, looser: Tole
 
   if is_tighter { fail Rejection.tighter }
 
-  // Each line is cut into parts at the changes. This is when the next part starts.
-  var next_part: Time? = 0
+  var part_end = -1  // Each line is cut into parts at the changes.
   var kept = 0, safe = Thinning(), estimate = Thinning()
   history.visit_points(signal, period, (point, starts_line) => {
-    starts_part = next_part is some(time) and time <= point.time
+    starts_part = point.time > part_end
     if starts_part {
-      next_part = history.tolerances.after(signal, point.time)?.time
-      own = history.tolerances.in_force(signal, point.time).tolerance
+      span = history.tolerances.span_at(signal, point.time)
+      own = span.change.tolerance
+      part_end = span.end
 
       // Only a point beyond the period can have more. It's alone in its part, so it isn't thinned.
       if own <= looser {

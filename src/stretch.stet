@@ -11,7 +11,7 @@ import ./samples { Sample, gap_between }
 import ./segment { Point, is_near }
 import ./signals { Definition, Kind, Signal }
 import ./timeline { Timeline, is_vacant }
-import ./tolerances { Change }
+import ./tolerances { Span }
 import ./units { Time, Value }
 
 pub type Stretch {
@@ -42,13 +42,13 @@ pub data Joint { stretch: Stretch, keep: Point? = none, drop: Time? = none }
 // Which way a line is growing: `:backward` if the later of two stretches was there first.
 pub type Growth = forward | backward
 
-// Joins this stretch to the next, or returns none if the line has to break between them. `change`
-// is the one that's in force where the later stretch starts.
+// Joins this stretch to the next, or returns none if the line has to break between them. `span` is
+// the one that either of their near ends is in.
 pub fn Stretch.join(
   self,
   later: Stretch,
   definition: Definition,
-  change: Change,
+  span: Span,
   growth: Growth,
 ) -> Joint? {
   require @last.time < later.first.time
@@ -91,9 +91,11 @@ pub fn Stretch.join(
   var compressor = @compressor else panic("both stretches are good")
 
   // No door swings across a change, so each has one tolerance for all of its samples.
-  if @last.time < change.time { return Joint { stretch, keep: compressor.tip() } }
+  if not span.has(@last.time) or not span.has(seam.time) {
+    return Joint { stretch, keep: compressor.tip() }
+  }
 
-  kind = definition.kind.tuned_to(change.tolerance)
+  kind = definition.kind.tuned_to(span.change.tolerance)
   if growth is :backward and @first == @last and kind is :analog(tolerance) {
     start = compressor.tip()
     swung = later.back_door?.swing_to(start)

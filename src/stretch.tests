@@ -1,8 +1,9 @@
 import ./samples { Number, Reading }
+import ./tolerances { Change }
 
 const steam = Definition { kind: :analog(1), max_silence: 15 }
 const pump = Definition { kind: :switch, max_silence: 15 }
-const unchanged = Change { time: 0, tolerance: 1 }
+const unchanged = Span { change: Change { time: 0, tolerance: 1 }, end: units.max_time }
 
 fn sample(number: Number, reading: Reading) -> Sample {
   Sample { boot: 1, number, time: number * 10, reading }
@@ -16,8 +17,8 @@ test "a line breaks at a missing number, a restart, a silence or a change of qua
   start = Stretch(sample(1, :good(0)))
   next = sample(2, :good(0))
   growth = each(Growth.all)
-  change = each(unchanged, Change { time: 15, tolerance: 2 })
-  expect start.join(Stretch(Sample { ..next, time: 25 }), steam, change, growth) is not none
+  span = each(unchanged, Span { ..unchanged, end: 15 })
+  expect start.join(Stretch(Sample { ..next, time: 25 }), steam, span, growth) is not none
 
   stranger = each(
     Sample { ..next, number: 3 },
@@ -27,7 +28,7 @@ test "a line breaks at a missing number, a restart, a silence or a change of qua
     Sample { ..next, reading: :uncertain },
     Sample { ..next, reading: :bad },
   )
-  expect start.join(Stretch(stranger), steam, change, growth) is none
+  expect start.join(Stretch(stranger), steam, span, growth) is none
 }
 
 test "a switch keeps the point where it resumed only if that was a change" {

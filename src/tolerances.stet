@@ -8,44 +8,64 @@ import ./units { Time, Tolerance }
 // A tolerance that's in force from `time`, inclusive, until the signal's next change.
 pub data Change { time: Time, tolerance: Tolerance }
 
+// The time for which a change is in force, which is through `end`.
+pub data Span { change: Change, end: Time }
+
+pub fn Span.has(self, time: Time) -> Bool { @change.time <= time <= @end }
+
 pub type Tolerances {
   changes: Timeline<Tolerance> = store.Table(),
-  // Each signal's last row in `changes`. It spares most samples a search on disk.
-  latest: store.Table<Size, Change> = store.Table(),
+  // For each signal that has a row in `changes`, the span that a sample or a change last fell in.
+  // It spares most samples a search on disk.
+  bookmarks: store.Table<Size, Span> = store.Table(),
 }
 
 pub Tolerances is store.Tables
 
 pub fn Tolerances.new() -> Tolerances { Tolerances {} }
 
-fn defined(signal: Signal) -> Change {
-  Change { time: 0, tolerance: signal.definition.kind.tolerance() }
+// The span of a signal that's never been retuned.
+fn as_defined(signal: Signal) -> Span {
+  change = Change { time: 0, tolerance: signal.definition.kind.tolerance() }
+  Span { change, end: units.max_time }
 }
 
 // This replaces any change that has the same time.
 pub fn Tolerances.set(edit self, signal: Signal, change: Change) {
+  end = @span_at(signal, change.time).end
   @changes.put((signal.id, change.time), change.tolerance)
-  if @last(signal).time <= change.time { @latest.put(signal.id, change) }
+  @bookmarks.put(signal.id, Span { change, end })
 }
-
-fn Tolerances.last(self, signal: Signal) -> Change { @latest.get(signal.id) else defined(signal) }
 
 // Whether the signal has any change but its defined tolerance at time 0.
-pub fn Tolerances.is_retuned(self, signal: Signal) -> Bool { @last(signal) != defined(signal) }
-
-// The latest change that isn't after `time`.
-pub fn Tolerances.in_force(self, signal: Signal, time: Time) -> Change {
-  last = @last(signal)
-  if last.time <= time { return last }
-
-  (since, tolerance) = timeline.last(@changes, signal.id, 0, time) else return defined(signal)
-  Change { time: since, tolerance }
+pub fn Tolerances.is_retuned(self, signal: Signal) -> Bool {
+  @span_at(signal, 0) != as_defined(signal)
 }
 
-// The earliest change that's after `time`.
-pub fn Tolerances.after(self, signal: Signal, time: Time) -> Change? {
-  if @last(signal).time <= time { return none }
+pub fn Tolerances.span_at(self, signal: Signal, time: Time) -> Span {
+  bookmarked = @bookmarks.get(signal.id) else return as_defined(signal)
+  if bookmarked.has(time) { bookmarked } else { @search(signal, time) }
+}
 
-  (since, tolerance) = try timeline.first(@changes, signal.id, time, units.max_time)
-  Change { time: since, tolerance }
+// Like `span_at`, but this moves the bookmark there.
+pub fn Tolerances.turn_to(edit self, signal: Signal, time: Time) -> Span {
+  bookmarked = @bookmarks.get(signal.id) else return as_defined(signal)
+  if bookmarked.has(time) { return bookmarked }
+
+  span = @search(signal, time)
+  @bookmarks.put(signal.id, span)
+  span
+}
+
+fn Tolerances.search(self, signal: Signal, time: Time) -> Span {
+  var span = as_defined(signal)
+  if timeline.last(@changes, signal.id, 0, time) is some((since, tolerance)) {
+    span.change = Change { time: since, tolerance }
+  }
+
+  if timeline.first(@changes, signal.id, time, units.max_time) is some((next, _)) {
+    span.end = next - 1
+  }
+
+  span
 }

@@ -3,11 +3,11 @@ import ./plant { signal_of }
 type Few = Int where 0 <= it <= 5
 
 test "changes may be set in any order, and each signal finds just its own" (
-  sets: List<(Few, Few, Few)>,
+  sets: List<(Few, Few, Few, Few)>,
 ) {
   signal = signal_of(:analog(2), id: 1)
   var tolerances = Tolerances(), by_time = Map.of_pairs([(0, 2)])
-  for (whose, time, tolerance) in sets {
+  for (whose, time, tolerance, visited) in sets {
     id = [0, 1, 1, 1, 1, 2][whose]
     tolerances.set(signal_of(:analog(2), id), Change { time, tolerance })
     if id == signal.id { by_time[time] = tolerance }
@@ -17,8 +17,15 @@ test "changes may be set in any order, and each signal finds just its own" (
       .sorted_by(change => change.time)
     expect tolerances.is_retuned(signal) == (changes != [Change { time: 0, tolerance: 2 }])
     for at in 0..=6 {
-      expect tolerances.in_force(signal, at) == changes.last_where(change => change.time <= at)
-      expect tolerances.after(signal, at) == changes.first_where(change => change.time > at)
+      span = tolerances.span_at(signal, at)
+      expect span.change == changes.last_where(change => change.time <= at)
+      expect span.end + 1
+        == (changes.first_where(change => change.time > at)?.time else units.max_time + 1)
+    }
+
+    expect tolerances.turn_to(signal, visited) == tolerances.search(signal, visited)
+    expect every at in 0..=6 {
+      tolerances.span_at(signal, at) == tolerances.search(signal, at)
     }
   }
 }
