@@ -305,14 +305,6 @@ pub fn History.visit_stretches(self, signal: Signal, period: Period, visit: fn(S
   }
 }
 
-// Visits, in order, the change that's in force as a period starts, and each later one in it.
-pub fn History.visit_changes(self, signal: Signal, period: Period, visit: fn(Change) -> Visit) {
-  var span = @tolerances.span_at(signal, period.from)
-  while visit(span.change) is :go_on and span.end < period.to {
-    span = @tolerances.span_at(signal, span.end + 1)
-  }
-}
-
 // The stretch's latest row in `points` that isn't after `time`.
 fn History.point_through(self, signal: Signal, stretch: Stretch, time: Time) -> Point? {
   (at, value) = try timeline.last(@points, signal.id, stretch.first.time, time)

@@ -125,6 +125,10 @@ pub fn surroundings(edit rng: random.Rng, kind: Kind, scale: Int = 1) -> History
     for sample in generate(edit rng, kind, scale).first_items(5) {
       _ = history.add(signal_of(kind, id), sample)
     }
+
+    if kind is :analog(_) {
+      expect history.retune(signal_of(kind, id), Change { time: 100, tolerance: 99 })
+    }
   }
 
   history

@@ -157,18 +157,12 @@ fn describe(gap: Gap?) -> Text {
 fn list_tolerances(history: History, signal: Signal, period: Period, take page: Page) -> Text {
   if signal.definition.kind is :switch { fail Rejection.switch }
 
-  var next: Text? = none
-  history.visit_changes(signal, period, change => {
-    if page.is_full() {
-      next = format(change.time)
-      return :stop
-    }
-
-    page.rows.push("{format(change.time)} {format(change.tolerance)}")
-    :go_on
-  })
-
-  page.reply(next)
+  var walk = history.tolerances.walk_from(signal, period.from)
+  loop {
+    if page.is_full() { return page.reply(format(walk.change.time)) }
+    page.rows.push("{format(walk.change.time)} {format(walk.change.tolerance)}")
+    if not walk.step(period.to) { return page.reply() }
+  }
 }
 
 // ## Summaries
@@ -193,30 +187,21 @@ fn report_average(history: History, signal: Signal, period: Period) -> Text {
 // more, since a sample's two errors seldom add up in full, and promises nothing.
 fn report_savings(history: History, signal: Signal, period: Period, looser: Tolerance) -> Text {
   if signal.definition.kind is :switch { fail Rejection.switch }
-  var is_tighter = false
-  history.visit_changes(signal, period, change => {
-    is_tighter = looser < change.tolerance
-    if is_tighter { :stop } else { :go_on }
-  })
+  if looser < loosest_tolerance(history, signal, period) { fail Rejection.tighter }
 
-  if is_tighter { fail Rejection.tighter }
-
-  var part_end = -1  // Each line is cut into parts at the changes.
+  var walk = history.tolerances.walk_from(signal, period.from), previous_time = -1
   var kept = 0, safe = Thinning(), estimate = Thinning()
   history.visit_points(signal, period, (point, starts_line) => {
-    starts_part = point.time > part_end
-    if starts_part {
-      span = history.tolerances.span_at(signal, point.time)
-      own = span.change.tolerance
-      part_end = span.end
-
-      // Only a point beyond the period can have more. It's alone in its part, so it isn't thinned.
-      if own <= looser {
-        safe.set_tolerance(looser - own)
-        estimate.set_tolerance(estimate_tolerance(own, looser))
-      }
+    // Each line is cut into parts at the changes. A point that lies beyond the period, and across a
+    // change, is alone in its part, so its tolerance doesn't matter, and may be over `looser`.
+    while walk.step(point.time) {}
+    starts_part = previous_time < walk.change.time
+    if starts_part and walk.change.time <= period.to {
+      safe.set_tolerance(looser - walk.change.tolerance)
+      estimate.set_tolerance(estimate_tolerance(walk.change.tolerance, looser))
     }
 
+    previous_time = point.time
     kept += 1
     safe.add(point, starts_line or starts_part)
     estimate.add(point, starts_line or starts_part)
@@ -224,4 +209,11 @@ fn report_savings(history: History, signal: Signal, period: Period, looser: Tole
   })
 
   "OK kept {kept} safe {safe.count} estimate {estimate.count}"
+}
+
+fn loosest_tolerance(history: History, signal: Signal, period: Period) -> Tolerance {
+  var walk = history.tolerances.walk_from(signal, period.from), loosest = walk.change.tolerance
+  while walk.step(period.to) { loosest = max(loosest, walk.change.tolerance) }
+
+  loosest
 }

@@ -69,3 +69,31 @@ fn Tolerances.search(self, signal: Signal, time: Time) -> Span {
 
   span
 }
+
+// Goes through a signal's changes in order of time, which is far quicker than searching for each.
+pub type Walk {
+  pub readonly change: Change,
+  next: Change?,
+  rest: store.Iter<(Size, Time), Tolerance, store.OnDisk>,
+}
+
+// The walk starts at the change that's in force at `time`.
+pub fn Tolerances.walk_from(self, signal: Signal, time: Time) -> Walk {
+  var rest = @changes.all().under(signal.id).after((signal.id, time))
+  next = rest.next().map(change_in)
+  Walk { change: @span_at(signal, time).change, next, rest }
+}
+
+// Moves on to the next change, or returns false if there's none through `end`.
+pub fn Walk.step(edit self, end: Time) -> Bool {
+  next = @next else return false
+  if next.time > end { return false }
+
+  @change = next
+  @next = @rest.next().map(change_in)
+  true
+}
+
+fn change_in(row: store.IterRow<(Size, Time), Tolerance>) -> Change {
+  Change { time: row.key().1, tolerance: row.value() }
+}
