@@ -5,13 +5,13 @@ import server/store
 import ./compressor { redrawn_within_tolerance }
 import ./samples { Outcome, Reading, Sample }
 import ./segment { Point }
-import ./signals { Signal }
+import ./signals { Change, Signal }
 import ./stretch {
   Growth, Repair, Stretch, is_implied, is_stored, neighbors_redraw, repair_loses_nothing,
   stretch_is_undisturbed,
 }
 import ./timeline { is_vacant }
-import ./tolerances { Change, Span, Tolerances }
+import ./tolerances { Span, Tolerances }
 import ./units { Period, Time, Value }
 
 type Key = (Size, Time)  // a signal's id, and a time

@@ -3,9 +3,8 @@ import ./queries
 import ./requests
 import ./samples { Reading, Sample }
 import ./segment { Point }
-import ./signals { Definition }
+import ./signals { Change, Definition }
 import ./slow
-import ./tolerances { Change }
 import ./units { format, one }
 
 fn state_with(definition: Str) -> State {

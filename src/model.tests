@@ -3,9 +3,8 @@
 import ./plant { are_neighbors }
 import ./samples { Outcome, Reading, Sample }
 import ./segment { Point }
-import ./signals { Kind }
+import ./signals { Change, Kind }
 import ./slow
-import ./tolerances { Change }
 import ./units { Time }
 
 pub type Model {

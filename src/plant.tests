@@ -3,8 +3,7 @@
 import random
 import ./history { History }
 import ./samples { Boot, Reading, Sample }
-import ./signals { Definition, Kind, Signal }
-import ./tolerances { Change }
+import ./signals { Change, Definition, Kind, Signal }
 import ./units { Time }
 
 const max_silence = 6

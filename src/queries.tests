@@ -2,9 +2,8 @@ import random
 import ./batches
 import ./model { Model }
 import ./plant { Plant }
-import ./signals { Definition, Kind }
+import ./signals { Change, Definition, Kind }
 import ./slow
-import ./tolerances { Change }
 import ./units { one }
 
 fn add_lines(edit state: State, lines: [Str], boot: Int = 1) {

@@ -2,8 +2,7 @@
 must not panic
 
 import ./rejection { Rejection }
-import ./signals { Definition, Kind, Name }
-import ./tolerances { Change }
+import ./signals { Change, Definition, Kind, Name }
 import ./units { Interval, Period, Time, Tolerance }
 
 pub type Request = define(Name, Definition) | retune(Name, Change) | query(Query)

@@ -47,3 +47,6 @@ pub data Definition {
 
 // The id stands for the name in the key of each stored point, where a name would take more room.
 pub data Signal { id: Size, definition: Definition }
+
+// A tolerance that's in force from `time`, inclusive, until the signal's next change.
+pub data Change { time: Time, tolerance: Tolerance }

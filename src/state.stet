@@ -4,8 +4,7 @@ import server/store
 import ./history { History, signal_is_undisturbed }
 import ./rejection { Rejection }
 import ./samples { Outcome, Sample }
-import ./signals { Definition, Name, Signal }
-import ./tolerances { Change }
+import ./signals { Change, Definition, Name, Signal }
 
 const max_signals = 100_000
 

@@ -1,5 +1,5 @@
 import ./samples { Number, Reading }
-import ./tolerances { Change }
+import ./signals { Change }
 
 const steam = Definition { kind: :analog(1), max_silence: 15 }
 const pump = Definition { kind: :switch, max_silence: 15 }

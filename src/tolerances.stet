@@ -1,12 +1,9 @@
 // Which tolerance each signal has at each time. Its definition counts as a change at time 0, unless
 // a stored one has replaced that.
 import server/store
-import ./signals { Signal }
+import ./signals { Change, Signal }
 import ./timeline { Timeline }
 import ./units { Time, Tolerance }
-
-// A tolerance that's in force from `time`, inclusive, until the signal's next change.
-pub data Change { time: Time, tolerance: Tolerance }
 
 // The time for which a change is in force, which is through `end`.
 pub data Span { change: Change, end: Time }
