@@ -8,10 +8,10 @@ import ./segment { Point }
 import ./signals { Change, Signal }
 import ./stretch {
   Growth, Repair, Stretch, is_implied, is_stored, neighbors_redraw, repair_loses_nothing,
-  stretch_is_undisturbed,
+  stretch_is_undisturbed, stretch_outlasts_retuning,
 }
 import ./timeline { is_vacant }
-import ./tolerances { Span, Tolerances }
+import ./tolerances { Span, Tolerances, Tuned, past_is_undisturbed, span_is_followed }
 import ./units { Period, Time, Value }
 
 type Key = (Size, Time)  // a signal's id, and a time
@@ -40,8 +40,12 @@ pub fn History.add(edit self, signal: Signal, sample: Sample) -> Outcome {
   claim if before.is_orderly() { @is_orderly() }
   claim if was_sound { @is_sound(signal) }
   claim every id: Size {
-    if id != signal.id { @agrees_on(before, id) }
+    if id != signal.id {
+      @agrees_on(before, id) and @tolerances.agrees_on(before.tolerances, id)
+    }
   }
+
+  claim identical(@tolerances.changes, before.tolerances.changes)
 
   // **Tolerance.** A sample that's added is recorded, and stays so whatever arrives later.
   claim if was_sound and result is :added { @records(signal, sample) }
@@ -57,7 +61,7 @@ pub fn History.add(edit self, signal: Signal, sample: Sample) -> Outcome {
     every first: Sample {
       if before.records(signal, first) and first.time == sample.time {
         first.boot == sample.boot
-          and is_within(first.reading, sample.reading, 2 * allowance(signal))
+          and is_within(first.reading, sample.reading, 2 * @allowance(signal, sample.time))
       }
     }
   }
@@ -101,6 +105,7 @@ pub fn History.add(edit self, signal: Signal, sample: Sample) -> Outcome {
   }
 
   span = @tolerances.turn_to(signal, sample.time)
+  proof if was_sound { span_is_followed(@tuned(signal), span) }
   earlier = @stretch_through(signal, sample.time)
   if earlier is some(around) and sample.time <= around.last.time {
     @bookmark(signal, around)
@@ -120,7 +125,7 @@ pub fn History.add(edit self, signal: Signal, sample: Sample) -> Outcome {
 
   var stretch = Stretch(sample)
   prove if was_sound {
-    stretch.fits(@points, signal) and stretch.records(@points, signal, sample)
+    stretch.fits(@points, @tuned(signal)) and stretch.records(@points, @tuned(signal), sample)
   }
 
   if earlier is some(neighbor)
@@ -129,14 +134,14 @@ pub fn History.add(edit self, signal: Signal, sample: Sample) -> Outcome {
   }
 
   prove if was_sound {
-    stretch.fits(@points, signal) and stretch.records(@points, signal, sample)
+    stretch.fits(@points, @tuned(signal)) and stretch.records(@points, @tuned(signal), sample)
   }
 
   later = @stretch_after(signal, sample.time)
 
   // The first join only touched points before the sample.
   proof if was_sound and later is some(neighbor) {
-    stretch_is_undisturbed(neighbor, before.points, @points, signal)
+    stretch_is_undisturbed(neighbor, before.points, @points, @tuned(signal))
     prove is_vacant(@points, signal.id, sample.time, neighbor.first.time - 1)
   }
 
@@ -168,17 +173,26 @@ fn History.join(
 ) -> Stretch? {
   // **Repairs.** Every sample of either stretch is still redrawn well enough.
   claim if result is some(joined)
-      and earlier.fits(old @points, signal)
-      and later.fits(old @points, signal)
+      and @tuned(signal).follows(span)
+      and earlier.fits(old @points, @tuned(signal))
+      and later.fits(old @points, @tuned(signal))
       and is_vacant(old @points, signal.id, earlier.last.time, later.first.time - 1) {
-    joined.takes_over(earlier, later, old @points, @points, signal)
+    joined.takes_over(earlier, later, old @points, @points, @tuned(signal))
   }
 
   joint = try earlier.join(later, signal.definition, span, growth)
   if joint.keep is some(point) { @points.put((signal.id, point.time), point.value) }
   if joint.drop is some(time) { @points.remove((signal.id, time)) }
 
-  spec repair = Repair { signal, earlier, later, joint, before: old @points, after: @points }
+  spec repair = Repair {
+    signal: @tuned(signal),
+    earlier,
+    later,
+    joint,
+    before: old @points,
+    after: @points,
+  }
+
   prove joint.turns(old @points, @points, signal.id)
   proof if repair.is_proper() { repair_loses_nothing(repair) }
   joint.stretch
@@ -204,12 +218,46 @@ fn History.accounts_for(
 
 // Returns false, and changes nothing, if the change comes too late for a sample that's recorded.
 pub fn History.retune(edit self, signal: Signal, change: Change) -> Bool {
+  require signal.definition.kind is :analog(_)
+  spec before = old self
+  spec was_sound = before.is_sound(signal)
+
+  // No stretch or point is touched, and nor is another signal.
+  claim identical(self, History { ..before, tolerances: @tolerances })
+  claim every id: Size {
+    if id != signal.id { @tolerances.agrees_on(before.tolerances, id) }
+  }
+
+  // **Tolerance.** Every sample is still recorded, and has the tolerance that it had.
+  claim if was_sound { @is_sound(signal) and @extends(before, signal) }
+
+  // **Changes.** One is taken exactly if it already stands, or is later than every sample.
+  claim if was_sound {
+    result
+      == (before.tuned(signal).change_at(change.time) == change.tolerance or every time: Time {
+        if before.covers(signal, time) { time < change.time }
+      })
+  }
+
+  // It then stands, and so does every other.
+  claim if was_sound {
+    every time: Time {
+      @tuned(signal).change_at(time)
+        == if result and time == change.time {
+          some(change.tolerance)
+        } else {
+          before.tuned(signal).change_at(time)
+        }
+    }
+  }
+
   // A client that got no reply can send a change again, even after samples have come.
   if @tolerances.span_at(signal, change.time).change == change { return true }
 
   newest = @stretch_through(signal, units.max_time)
   if newest is some(stretch) and change.time <= stretch.last.time { return false }
   @tolerances.set(signal, change)
+  proof if was_sound { signal_is_undisturbed(before, self, signal) }
   true
 }
 
@@ -223,7 +271,7 @@ pub fn History.reading_at(self, signal: Signal, time: Time) -> Reading? {
   claim if @is_sound(signal) {
     every sample: Sample {
       if @records(signal, sample) and sample.time == time {
-        result is some(drawn) and is_within(drawn, sample.reading, allowance(signal))
+        result is some(drawn) and is_within(drawn, sample.reading, @allowance(signal, sample.time))
       }
     }
   }
@@ -235,10 +283,10 @@ pub fn History.reading_at(self, signal: Signal, time: Time) -> Reading? {
 
 fn History.reading_in(self, signal: Signal, stretch: Stretch, time: Time) -> Reading {
   require stretch.first.time <= time <= stretch.last.time
-  claim if stretch.fits(@points, signal) {
+  claim if stretch.fits(@points, @tuned(signal)) {
     every sample: Sample {
-      if stretch.records(@points, signal, sample) and sample.time == time {
-        is_within(result, sample.reading, allowance(signal))
+      if stretch.records(@points, @tuned(signal), sample) and sample.time == time {
+        is_within(result, sample.reading, @allowance(signal, sample.time))
       }
     }
   }
@@ -248,16 +296,16 @@ fn History.reading_in(self, signal: Signal, stretch: Stretch, time: Time) -> Rea
   to = @point_after(signal, stretch, time) else end
   drawn = signal.definition.kind.redraw(from, to, time)
   prove every sample: Point {
-    if stretch.fits(@points, signal)
-        and stretch.redraws(@points, signal, sample)
+    if stretch.fits(@points, @tuned(signal))
+        and stretch.redraws(@points, @tuned(signal), sample)
         and sample.time == time {
-      (drawn - sample.value).abs() <= allowance(signal)
+      (drawn - sample.value).abs() <= @allowance(signal, sample.time)
     }
   } by {
     if time < end.time {
-      neighbors_redraw(stretch, @points, signal, from, to, sample)
+      neighbors_redraw(stretch, @points, @tuned(signal), from, to, sample)
       if sample != from {
-        redrawn_within_tolerance(signal.definition.kind, from, to, sample)
+        redrawn_within_tolerance(@tuned(signal).kind_at(time), from, to, sample)
       }
     }
   }

@@ -21,6 +21,8 @@ pub spec fn History.is_orderly(self) -> Bool {
   are_keyed and are_apart and are_bookmarks_current
 }
 
+pub spec fn History.tuned(self, signal: Signal) -> Tuned { @tolerances.of(signal) }
+
 spec fn History.has(self, signal: Signal, stretch: Stretch) -> Bool {
   @stretches.row((signal.id, stretch.first.time)) == stretch
 }
@@ -33,21 +35,21 @@ pub spec fn History.covers(self, signal: Signal, time: Time) -> Bool {
 // Whether each of the signal's stretches has the points that it needs, and there are no others.
 pub spec fn History.is_sound(self, signal: Signal) -> Bool {
   do_stretches_fit = every stretch: Stretch {
-    if @has(signal, stretch) { stretch.fits(@points, signal) }
+    if @has(signal, stretch) { stretch.fits(@points, @tuned(signal)) }
   }
 
   are_points_covered = every time: Time {
     if @points.row((signal.id, time)) is not none { @covers(signal, time) }
   }
 
-  @is_orderly() and do_stretches_fit and are_points_covered
+  @is_orderly() and @tolerances.is_sound(signal) and do_stretches_fit and are_points_covered
 }
 
 // Whether the history stands for a sample. `add` claims that this is true from when a sample is
 // added, and `reading_at` claims what it means for the curve.
 pub spec fn History.records(self, signal: Signal, sample: Sample) -> Bool {
   any stretch: Stretch {
-    @has(signal, stretch) and stretch.records(@points, signal, sample)
+    @has(signal, stretch) and stretch.records(@points, @tuned(signal), sample)
   }
 }
 
@@ -59,9 +61,9 @@ pub spec fn History.agrees_on(self, other: History, id: Size) -> Bool {
   }
 }
 
-// How far the curve may be from a good sample.
-spec fn allowance(signal: Signal) -> Int {
-  if signal.definition.kind is :analog(tolerance) { tolerance } else { 0 }
+// How far the curve may be from a good sample that has that time.
+spec fn History.allowance(self, signal: Signal, time: Time) -> Int {
+  if @tuned(signal).kind_at(time) is :analog(tolerance) { tolerance } else { 0 }
 }
 
 spec fn is_within(one: Reading, other: Reading, distance: Int) -> Bool {
@@ -103,7 +105,7 @@ spec fn History.links(self, signal: Signal, earlier: Sample, later: Sample) -> B
   }
 
   is_unbroken and every sample: Sample {
-    if is_implied(signal, earlier, later, sample) { @records(signal, sample) }
+    if is_implied(@tuned(signal), earlier, later, sample) { @records(signal, sample) }
   }
 }
 
@@ -126,17 +128,26 @@ pub proof fn change_is_kept(history: History, signal: Signal, previous: Sample, 
   claim if change.point() is some(point) { history.has_point(signal, point) }
 }
 
-// Whether this history still records and covers all of a signal that `before` did.
+// Whether this history still records and covers all of a signal that `before` did, and has the same
+// tolerances up to then.
 pub spec fn History.extends(self, before: History, signal: Signal) -> Bool {
   covers_all = every time: Time {
     if before.covers(signal, time) { @covers(signal, time) }
   }
 
-  covers_all and every sample: Sample {
+  is_past_fixed = every covered: Time, time: Time {
+    if before.covers(signal, covered) and time <= covered {
+      @tuned(signal).tolerance_at(time) == before.tuned(signal).tolerance_at(time)
+    }
+  }
+
+  covers_all and is_past_fixed and every sample: Sample {
     if before.records(signal, sample) { @records(signal, sample) }
   }
 }
 
 pub spec fn History.is_unused(self, id: Size) -> Bool {
-  is_vacant(@stretches, id, -1, units.max_time) and is_vacant(@points, id, -1, units.max_time)
+  is_vacant(@stretches, id, -1, units.max_time)
+    and is_vacant(@points, id, -1, units.max_time)
+    and @tolerances.is_unused(id)
 }

@@ -30,7 +30,7 @@ spec fn Stretch.keeps(self, points: Points, id: Size, point: Point) -> Bool {
 spec fn Stretch.is_spanned(
   self,
   points: Points,
-  signal: Signal,
+  signal: Tuned,
   from: Point,
   to: Point,
   sample: Point,
@@ -39,12 +39,12 @@ spec fn Stretch.is_spanned(
     and is_stored(points, signal.id, from)
     and @keeps(points, signal.id, to)
     and is_vacant(points, signal.id, from.time, to.time - 1)
-    and is_between(signal.definition.kind, from, to, sample)
+    and is_between(signal.kind_at(sample.time), from, to, sample)
 }
 
 // Whether a back door's line goes from the stretch's first point to the next that it keeps.
-spec fn Stretch.starts_with(self, back_door: BackDoor, points: Points, signal: Signal) -> Bool {
-  signal.definition.kind == :analog(back_door.tolerance())
+spec fn Stretch.starts_with(self, back_door: BackDoor, points: Points, signal: Tuned) -> Bool {
+  signal.kind_at(@first.time) == :analog(back_door.tolerance())
     and @first.point() == back_door.tip()
     and back_door.protects(back_door.tip())
     and @keeps(points, signal.id, back_door.hinge())
@@ -53,8 +53,8 @@ spec fn Stretch.starts_with(self, back_door: BackDoor, points: Points, signal: S
 
 // Whether the stretch's first point is stored, and its compressor goes on from the last that is. A
 // stretch that isn't good has no points.
-pub spec fn Stretch.fits(self, points: Points, signal: Signal) -> Bool {
-  (id, kind) = (signal.id, signal.definition.kind)
+pub spec fn Stretch.fits(self, points: Points, signal: Tuned) -> Bool {
+  (id, kind) = (signal.id, signal.kind_at(@last.time))
   if @first.number > @last.number { return false }
   if @back_door is some(back_door) and not @starts_with(back_door, points, signal) { return false }
   compressor = @compressor else return is_vacant(points, id, @first.time - 1, @last.time)
@@ -73,15 +73,16 @@ pub spec fn Stretch.fits(self, points: Points, signal: Signal) -> Bool {
 }
 
 // Whether the stretch's line is close enough to a good sample, and will be whatever joins it.
-pub spec fn Stretch.redraws(self, points: Points, signal: Signal, sample: Point) -> Bool {
+pub spec fn Stretch.redraws(self, points: Points, signal: Tuned, sample: Point) -> Bool {
   compressor = @compressor else return false
   if sample == compressor.tip() { return true }
 
-  @first.time <= sample.time < @last.time and match signal.definition.kind {
+  @first.time <= sample.time < @last.time and match signal.kind_at(sample.time) {
     :switch => is_held(points, signal.id, @first.time, sample)
-    :analog(_) => is_stored(points, signal.id, sample)
-      or (compressor is :swinging(door) and door.protects(sample))
+    :analog(tolerance) => is_stored(points, signal.id, sample)
+      or (compressor is :swinging(door) and door.tolerance == tolerance and door.protects(sample))
       or (@back_door is some(back_door)
+        and back_door.tolerance() == tolerance
         and @first.time < sample.time
         and back_door.protects(sample))
       or any from: Point, to: Point { @is_spanned(points, signal, from, to, sample) }
@@ -89,7 +90,7 @@ pub spec fn Stretch.redraws(self, points: Points, signal: Signal, sample: Point)
 }
 
 // Whether the stretch stands for a sample, of any quality.
-pub spec fn Stretch.records(self, points: Points, signal: Signal, sample: Sample) -> Bool {
+pub spec fn Stretch.records(self, points: Points, signal: Tuned, sample: Sample) -> Bool {
   @spans(sample.time)
     and sample.boot == @first.boot
     and @first.number <= sample.number <= @last.number
@@ -101,7 +102,7 @@ pub spec fn Stretch.records(self, points: Points, signal: Signal, sample: Sample
 
 // Whether `sample` is just `earlier` again, at a time before `later`. A switch's value lasts until
 // the next sample, and so does bad quality.
-pub spec fn is_implied(signal: Signal, earlier: Sample, later: Sample, sample: Sample) -> Bool {
+pub spec fn is_implied(signal: Tuned, earlier: Sample, later: Sample, sample: Sample) -> Bool {
   (signal.definition.kind is :switch or earlier.reading is not :good(_))
     and earlier.time <= sample.time < later.time
     and sample == Sample { ..earlier, time: sample.time }
@@ -115,7 +116,7 @@ pub spec fn Stretch.takes_over(
   later: Stretch,
   before: Points,
   after: Points,
-  signal: Signal,
+  signal: Tuned,
 ) -> Bool {
   @fits(after, signal) and every sample: Sample {
     if earlier.records(before, signal, sample)
@@ -159,6 +160,14 @@ pub spec fn Joint.reaches_back(self, earlier: Stretch, later: Stretch, kind: Kin
         and kind == :analog(back_door.tolerance())
         and back_door.protects(back_door.tip())
     }
+}
+
+// Whether a joint keeps both lines' near ends, and swings no door.
+pub spec fn Joint.keeps_both_ends(self, earlier: Stretch, later: Stretch) -> Bool {
+  @keep == earlier.last.point()
+    and @drop is none
+    and @stretch.back_door == earlier.back_door
+    and @stretch.compressor == later.compressor
 }
 
 // Whether `after` is `before` with the joint's `keep` added and its `drop` removed.

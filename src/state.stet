@@ -23,7 +23,8 @@ pub State is saved_state.Stored {
     kept_fixed = tx.keeps_rule("a signal is never redefined or removed", signals_are_fixed)
     proved require kept_fixed
 
-    // No change spoils the history, or loses a sample. These are proved, and never run.
+    // No change spoils the history, loses a sample or alters the tolerance that one has. These are
+    // proved, and never run.
     if not tx.skips_proof {
       proved require if before.is_valid() { after.is_valid() and after.extends(before) }
     }
@@ -83,9 +84,25 @@ pub fn State.define(edit self, name: Name, definition: Definition) {
 }
 
 pub fn State.retune(edit self, name: Name, change: Change) {
+  spec before = old self
+  claim if before.is_valid() { @is_valid() and @extends(before) }
+  claim if before.is_valid() and succeeds {
+    @signals.row(name) is some(retuned)
+      and @history.tuned(retuned).change_at(change.time) == change.tolerance
+  }
+
   signal = @signals.get(name) else fail Rejection.undefined
   if signal.definition.kind is :switch { fail Rejection.switch }
-  if not @history.retune(signal, change) { fail Rejection.recorded }
+  is_taken = @history.retune(signal, change)
+  prove every other: Signal {
+    if other.id != signal.id and before.history.is_sound(other) {
+      @history.is_sound(other) and @history.extends(before.history, other)
+    }
+  } by {
+    signal_is_undisturbed(before.history, @history, other)
+  }
+
+  if not is_taken { fail Rejection.recorded }
 }
 
 // Returns none if the signal isn't defined.

@@ -9,9 +9,9 @@ import ./compressor { Compressor, is_between }
 import ./door { Door, protected_is_near }
 import ./samples { Sample, gap_between }
 import ./segment { Point, is_near }
-import ./signals { Definition, Kind, Signal }
+import ./signals { Definition, Kind }
 import ./timeline { Timeline, is_vacant }
-import ./tolerances { Span }
+import ./tolerances { Span, Tuned }
 import ./units { Time, Value }
 
 pub type Stretch {
@@ -52,6 +52,8 @@ pub fn Stretch.join(
   growth: Growth,
 ) -> Joint? {
   require @last.time < later.first.time
+  spec tuned_kind = definition.kind.tuned_to(span.change.tolerance)
+  spec crosses_change = @last.time < span.change.time or span.end < later.first.time
 
   // **Gaps.** Stretches join exactly when nothing lies between them, and their quality is the same.
   claim (result is not none)
@@ -73,15 +75,17 @@ pub fn Stretch.join(
   claim if result is some(joint) and joint.drop is some(time) {
     time == later.first.time and match definition.kind {
       :switch => later.first.reading == @last.reading
-      :analog(_) => joint.reaches_back(self, later, definition.kind)
+      :analog(_) => joint.reaches_back(self, later, tuned_kind)
     }
   }
 
   // Each line's near end is kept, unless a line to the other's can stand in for it.
-  claim if result is some(joint) {
-    joint.carries_on(self, later, definition.kind)
-      or joint.reaches_back(self, later, definition.kind)
+  claim if result is some(joint) and not crosses_change {
+    joint.carries_on(self, later, tuned_kind) or joint.reaches_back(self, later, tuned_kind)
   }
+
+  // **Changes.** Across one, both are kept.
+  claim if result is some(joint) and crosses_change { joint.keeps_both_ends(self, later) }
 
   if gap_between(@last, later.first, definition.max_silence) is not none { return none }
   if @last.quality() != later.first.quality() { return none }

@@ -1,8 +1,10 @@
 // Which tolerance each signal has at each time. Its definition counts as a change at time 0, unless
 // a stored one has replaced that.
+part tuned
+
 import server/store
-import ./signals { Change, Signal }
-import ./timeline { Timeline }
+import ./signals { Change, Definition, Kind, Signal }
+import ./timeline { Timeline, is_vacant }
 import ./units { Time, Tolerance }
 
 // The time for which a change is in force, which is through `end`.
@@ -11,7 +13,7 @@ pub data Span { change: Change, end: Time }
 pub fn Span.has(self, time: Time) -> Bool { @change.time <= time <= @end }
 
 pub type Tolerances {
-  changes: Timeline<Tolerance> = store.Table(),
+  pub readonly changes: Timeline<Tolerance> = store.Table(),
   // For each signal that has a row in `changes`, the span that a sample or a change last fell in.
   // It spares most samples a search on disk.
   bookmarks: store.Table<Size, Span> = store.Table(),
@@ -29,6 +31,21 @@ fn as_defined(signal: Signal) -> Span {
 
 // This replaces any change that has the same time.
 pub fn Tolerances.set(edit self, signal: Signal, change: Change) {
+  require signal.definition.kind is :analog(_)
+  claim if (old self).is_sound(signal) { @is_sound(signal) }
+  claim every id: Size {
+    if id != signal.id { @agrees_on(old self, id) }
+  }
+
+  claim every time: Time {
+    @of(signal).change_at(time)
+      == if time == change.time {
+        some(change.tolerance)
+      } else {
+        (old self).of(signal).change_at(time)
+      }
+  }
+
   end = @span_at(signal, change.time).end
   @changes.put((signal.id, change.time), change.tolerance)
   @bookmarks.put(signal.id, Span { change, end })
@@ -40,12 +57,22 @@ pub fn Tolerances.is_retuned(self, signal: Signal) -> Bool {
 }
 
 pub fn Tolerances.span_at(self, signal: Signal, time: Time) -> Span {
+  // The bookmark never changes the answer.
+  claim result.has(time)
+  claim if @is_sound(signal) { @of(signal).has_span(result) }
+
   bookmarked = @bookmarks.get(signal.id) else return as_defined(signal)
   if bookmarked.has(time) { bookmarked } else { @search(signal, time) }
 }
 
 // Like `span_at`, but this moves the bookmark there.
 pub fn Tolerances.turn_to(edit self, signal: Signal, time: Time) -> Span {
+  claim result.has(time)
+  claim if (old self).is_sound(signal) { @is_sound(signal) and @of(signal).has_span(result) }
+  claim every id: Size {
+    if id != signal.id { @agrees_on(old self, id) }
+  }
+
   bookmarked = @bookmarks.get(signal.id) else return as_defined(signal)
   if bookmarked.has(time) { return bookmarked }
 
@@ -55,6 +82,8 @@ pub fn Tolerances.turn_to(edit self, signal: Signal, time: Time) -> Span {
 }
 
 fn Tolerances.search(self, signal: Signal, time: Time) -> Span {
+  claim result.has(time) and @of(signal).has_span(result)
+
   var span = as_defined(signal)
   if timeline.last(@changes, signal.id, 0, time) is some((since, tolerance)) {
     span.change = Change { time: since, tolerance }

@@ -14,13 +14,17 @@ spec fn History.has_merged(self, before: History, signal: Signal, stretch: Stret
     if before.has(signal, part)
         and (stretch.spans(part.first.time) or part.spans(stretch.first.time)) {
       stretch.spans(part.first.time) and stretch.spans(part.last.time) and every sample: Sample {
-        if part.records(before.points, signal, sample) { stretch.records(@points, signal, sample) }
+        if part.records(before.points, before.tuned(signal), sample) {
+          stretch.records(@points, @tuned(signal), sample)
+        }
       }
     }
   }
 
   @has(signal, stretch)
-    and stretch.fits(@points, signal)
+    and identical(@tolerances.changes, before.tolerances.changes)
+    and @tolerances.is_sound(signal)
+    and stretch.fits(@points, @tuned(signal))
     and is_rest_unchanged
     and are_parts_absorbed
 }
@@ -38,31 +42,51 @@ proof fn merge_loses_nothing(before: History, after: History, signal: Signal, st
 
   prove every other: Stretch {
     if before.has(signal, other) and not stretch.spans(other.first.time) {
-      after.has(signal, other) and other.fits(after.points, signal) and every sample: Sample {
-        if other.records(before.points, signal, sample) {
-          other.records(after.points, signal, sample)
+      after.has(signal, other)
+        and other.fits(after.points, after.tuned(signal))
+        and every sample: Sample {
+          if other.records(before.points, before.tuned(signal), sample) {
+            other.records(after.points, after.tuned(signal), sample)
+          }
         }
-      }
     }
   } by {
-    stretch_is_undisturbed(other, before.points, after.points, signal)
+    stretch_is_undisturbed(other, before.points, after.points, before.tuned(signal))
   }
 }
 
-// A signal depends only on its own rows.
+// A signal depends only on its own rows, and on no change that's later than all of its samples.
 pub proof fn signal_is_undisturbed(before: History, after: History, signal: Signal) {
   require before.is_sound(signal), after.is_orderly(), after.agrees_on(before, signal.id)
+  require after.tolerances.is_sound(signal)
+  require every covered: Time, time: Time {
+    if before.covers(signal, covered) and time <= covered {
+      after.tuned(signal).change_at(time) == before.tuned(signal).change_at(time)
+    }
+  }
+
   claim after.is_sound(signal) and after.extends(before, signal)
+
+  prove every covered: Time, time: Time {
+    if before.covers(signal, covered) and time <= covered {
+      after.tuned(signal).tolerance_at(time) == before.tuned(signal).tolerance_at(time)
+    }
+  } by {
+    past_is_undisturbed(before.tuned(signal), after.tuned(signal), time)
+  }
 
   prove every stretch: Stretch {
     if before.has(signal, stretch) {
-      after.has(signal, stretch) and stretch.fits(after.points, signal) and every sample: Sample {
-        if stretch.records(before.points, signal, sample) {
-          stretch.records(after.points, signal, sample)
+      after.has(signal, stretch)
+        and stretch.fits(after.points, after.tuned(signal))
+        and every sample: Sample {
+          if stretch.records(before.points, before.tuned(signal), sample) {
+            stretch.records(after.points, after.tuned(signal), sample)
+          }
         }
-      }
     }
   } by {
-    stretch_is_undisturbed(stretch, before.points, after.points, signal)
+    stretch_is_undisturbed(stretch, before.points, after.points, before.tuned(signal))
+    stretch_outlasts_retuning(stretch, after.points, before.tuned(signal), after.tuned(signal))
   }
 }

@@ -3,7 +3,7 @@ part of stretch
 
 // One join, with the stored points before and after it.
 pub spec data Repair {
-  signal: Signal,
+  signal: Tuned,
   earlier: Stretch,
   later: Stretch,
   joint: Joint,
@@ -13,6 +13,7 @@ pub spec data Repair {
 
 // Whether two stretches that fit, with no point between them, were joined as `Stretch.join` claims.
 pub spec fn Repair.is_proper(self) -> Bool {
+  kind = @signal.kind_at(@earlier.last.time)
   @earlier.last.time < @later.first.time
     and @earlier.last.number < @later.first.number
     and @earlier.fits(@before, @signal)
@@ -20,8 +21,10 @@ pub spec fn Repair.is_proper(self) -> Bool {
     and is_vacant(@before, @signal.id, @earlier.last.time, @later.first.time - 1)
     and @joint.stretch.first == @earlier.first
     and @joint.stretch.last == @later.last
-    and (@joint.carries_on(@earlier, @later, @signal.definition.kind)
-      or @joint.reaches_back(@earlier, @later, @signal.definition.kind))
+    and (@joint.keeps_both_ends(@earlier, @later)
+      or (kind == @signal.kind_at(@later.first.time)
+        and (@joint.carries_on(@earlier, @later, kind)
+          or @joint.reaches_back(@earlier, @later, kind))))
     and @joint.turns(@before, @after, @signal.id)
 }
 
@@ -49,6 +52,7 @@ proof fn joined_redraws_earlier(repair: Repair, sample: Point) {
   }
 
   if earlier.compressor is some(:swinging(door))
+      and signal.kind_at(sample.time) == :analog(door.tolerance)
       and door.protects(sample)
       and later.first.point() is some(seam) {
     if joint.keep is some(tip) {
@@ -74,7 +78,10 @@ proof fn joined_redraws_later(repair: Repair, sample: Point) {
   }
 
   // A back door that doesn't swing is done, and what it protected is near the line that it leaves.
-  if later.back_door is some(back_door) and back_door.protects(sample) and joint.drop is none {
+  if later.back_door is some(back_door)
+      and signal.kind_at(sample.time) == :analog(back_door.tolerance())
+      and back_door.protects(sample)
+      and joint.drop is none {
     back_protected_is_near(back_door, sample)
     prove if back_door.tip().time < sample.time {
       joint.stretch.is_spanned(after, signal, back_door.tip(), back_door.hinge(), sample)
@@ -108,7 +115,7 @@ pub proof fn stretch_is_undisturbed(
   stretch: Stretch,
   before: Points,
   after: Points,
-  signal: Signal,
+  signal: Tuned,
 ) {
   require stretch.fits(before, signal)
   require every time: Time {
@@ -123,11 +130,29 @@ pub proof fn stretch_is_undisturbed(
   }
 }
 
+// It also depends only on the tolerances within it.
+pub proof fn stretch_outlasts_retuning(
+  stretch: Stretch,
+  points: Points,
+  before: Tuned,
+  after: Tuned,
+) {
+  require stretch.fits(points, before), after.id == before.id, after.definition == before.definition
+  require every time: Time {
+    if stretch.spans(time) { after.tolerance_at(time) == before.tolerance_at(time) }
+  }
+
+  claim stretch.fits(points, after)
+  claim every sample: Sample {
+    if stretch.records(points, before, sample) { stretch.records(points, after, sample) }
+  }
+}
+
 // The line that's near a sample is the one between the points on either side of it.
 pub proof fn neighbors_redraw(
   stretch: Stretch,
   points: Points,
-  signal: Signal,
+  signal: Tuned,
   from: Point,
   to: Point,
   sample: Point,
@@ -137,7 +162,7 @@ pub proof fn neighbors_redraw(
   require is_stored(points, signal.id, from)
   require is_stored(points, signal.id, to) or stretch.last.point() == to
   require is_vacant(points, signal.id, from.time, to.time - 1)
-  claim sample == from or is_between(signal.definition.kind, from, to, sample)
+  claim sample == from or is_between(signal.kind_at(sample.time), from, to, sample)
 
   if stretch.compressor is some(:swinging(door)) and door.protects(sample) {
     protected_is_near(door, sample)
