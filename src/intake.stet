@@ -75,6 +75,7 @@ fn save(burst: [Delivery]) -> List<List<Verdict>> {
   database.change(rules.no_caller(), (state, _) => {
     spec before = state
     burst.map(delivery => {
+      // Each batch builds on the last, so the whole burst loses nothing.
       invariant if before.is_valid() { state.is_valid() and state.extends(before) }
 
       record(edit state, delivery.batch.reports)

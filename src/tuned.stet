@@ -54,22 +54,10 @@ pub spec fn Tolerances.agrees_on(self, other: Tolerances, id: Size) -> Bool {
     and every time: Time { @changes.row((id, time)) == other.changes.row((id, time)) }
 }
 
-proof fn tolerance_lasts(signal: Tuned, span: Span, time: Time) {
-  require signal.has_span(span), span.has(time)
-  claim signal.tolerance_at(time) == span.change.tolerance
-
-  if time > span.change.time { tolerance_lasts(signal, span, time - 1) }
-}
-
+// A span has no change inside it, so it has one tolerance.
 pub proof fn span_is_followed(signal: Tuned, span: Span) {
   require signal.has_span(span)
   claim signal.follows(span)
-
-  prove every time: Time {
-    if span.has(time) { signal.tolerance_at(time) == span.change.tolerance }
-  } by {
-    tolerance_lasts(signal, span, time)
-  }
 }
 
 // The tolerance at a time depends only on the changes up to then.

@@ -164,6 +164,7 @@ pub proof fn neighbors_redraw(
   require is_vacant(points, signal.id, from.time, to.time - 1)
   claim sample == from or is_between(signal.kind_at(sample.time), from, to, sample)
 
+  // A sample at either open end of the line is near it because that end's door protects it.
   if stretch.compressor is some(:swinging(door)) and door.protects(sample) {
     protected_is_near(door, sample)
   }
