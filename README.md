@@ -1,6 +1,6 @@
 # Keeping Only the Bends
 
-A plant data collector. Controllers send numbered samples over UDP, and the server keeps only the points that it takes to redraw each signal within its tolerance, by swinging door compression. A switch keeps every change, and late samples close the gaps that they belong in. Engineers read curves, averages and possible savings over TCP.
+A plant data collector. Controllers send numbered samples over UDP, and the server keeps only the points that it takes to redraw each signal within its tolerance, by swinging door compression. A switch keeps every change, and late samples close the gaps that they belong in. Engineers read curves, averages and possible savings over TCP, and can change a tolerance from a given time.
 
 ## Try it
 
@@ -21,6 +21,14 @@ There's no sign-in, so listen only on a network that you trust. Then, in bash:
     ask 'CURVE steam 25 65 20'        # OK 3 / 25 2.5 / 45 3 / 65 gap
     ask 'AVERAGE steam 0 99'          # OK 2.625 40
     ask 'SAVINGS steam 0 99 2.5'      # OK kept 3 safe 3 estimate 2
+
+To act on SAVINGS, retune the signal from any time after its last sample:
+
+    ask 'RETUNE steam 50 2.5'         # ERR recorded
+    ask 'RETUNE steam 60 2.5'         # OK
+    send $'BATCH 3 1\nsteam 6 60 2 good\nsteam 7 70 4 good\nsteam 8 80 2 good'  # ACK 3 aaa
+    ask 'POINTS steam 50 99'          # OK 3 / 50 2 joined / 60 2 joined / 80 2 joined
+    ask 'TOLERANCES steam 0 99'       # OK 2 / 0 0.5 / 60 2.5
 
 ## The protocol
 
@@ -55,12 +63,21 @@ Once the batch is on disk, the reply is `ACK id` and a letter for each line: `a`
 | Request | Reply |
 |-|-|
 | `DEFINE name analog tolerance silence`, `DEFINE name switch silence` | `OK`. Samples that are more than `silence` seconds apart have a gap between them. A definition can be repeated, but not changed. |
-| `SIGNALS [from]` | A listing of the definitions, by name. |
+| `RETUNE name from tolerance` | `OK`, once it's on disk. An analog signal has that tolerance from the time `from`, inclusive, until its next change. |
+| `SIGNALS [from]` | A listing of the definitions, by name. A row ends with `retuned` unless the signal's only change is its defined tolerance at time 0. |
+| `TOLERANCES name from to` | A listing of `time tolerance`: the change that's in force at `from`, with the time that it began, and each later one through `to`. |
 | `POINTS name from to` | A listing of the kept points, as `time value start` or, if a line leads to it, `time value joined`. Where a line crosses `from` or `to`, the point beyond is included. |
 | `CURVE name from to step` | A listing of `time value` every `step` seconds. Where there's no line, the value is `gap`, `uncertain` or `bad`. |
 | `GAPS name from to` | A listing of all the time that has no line, as `from to reason`, in order of time. |
 | `AVERAGE name from to` | `OK value seconds`: the curve's time-weighted average, and how much of the period had a line. It's `OK none 0` if none did. |
 | `SAVINGS name from to tolerance` | `OK kept n safe n estimate n`: the points kept now, those left if they were thinned with every sample still within that tolerance, and a guess at how many it would have kept from the start. |
+
+**A change of tolerance has to be later than the signal's last sample,** of any quality, or the reply is `ERR recorded`. The server's clock plays no part, so **a sample that's dated in the future rules out any change up to its time.**
+
+- The defined tolerance counts as a change at time 0, so it can be replaced until the first sample comes. DEFINE still compares with the first definition, and repeating it undoes no change.
+- Changes may be planned ahead, in any order, and one replaces another that has the same time. Repeating one that stands is always `OK`, so after no reply or `ERR unavailable`, send it again.
+- A sample is compressed, and told from a conflict, by the tolerance at its own time, whenever it arrives. Nothing that's already stored is thinned.
+- A line goes on through a change, and keeps the last sample before it and the first at or after it, even if the tolerance is the same on both sides.
 
 GAPS gives these reasons:
 
@@ -71,7 +88,7 @@ GAPS gives these reasons:
 | `uncertain`, `bad` | The first and last of a series of such samples. |
 | `unrecorded` | The period's start and the signal's first sample, or its last sample and the period's end, so a controller that has gone quiet shows here. With no samples, it's the whole period. The server's clock plays no part. |
 
-The dropped samples are gone, so SAVINGS compresses the kept points again, and never draws a line across a gap or bad quality. If "asked" is the tolerance in the request and "own" is the signal's, `safe` thins them by asked − own, and `estimate` by √(asked² − own²), rounded down to a millionth. So at the signal's own tolerance the two are equal. **Only `safe` is a promise.** `estimate` can miss either way, and on a steady noisy signal by a factor of two or more.
+The dropped samples are gone, so SAVINGS compresses the kept points again, and never draws a line across a gap or bad quality. It cuts each line at the changes of tolerance, and thins each part by itself, so the points on either side of a change always count. If "asked" is the tolerance in the request and "own" is the part's, `safe` thins them by asked − own, and `estimate` by √(asked² − own²), rounded down to a millionth. So where asked and own are the same, the two are equal. If asked is below any that TOLERANCES lists for the period, the reply is `ERR tighter`. **Only `safe` is a promise.** `estimate` can miss either way, and on a steady noisy signal by a factor of two or more.
 
 A listing is `OK n` and then n lines. After about 10,000 it stops, with the header `OK n more next`, and you ask again with `next` as `from`.
 
@@ -81,36 +98,37 @@ A rejection is `ERR` and a word that src/rejection.stet explains. `ERR command` 
 
 The numbers are those of the rules in NOTES.md.
 
-**Proved of the stored history,** for any samples in any order of arrival (src/history.stet, in terms that src/layout.stet and src/line.stet define):
-- At the time of each good sample that was added, the curve is within the tolerance, rounding included. It stays so through every later repair. At the time of any other added sample, it shows that sample's quality (1, 2).
+**Proved of the stored history,** for any samples and changes of tolerance, in any order of arrival (src/history.stet, in terms that src/layout.stet, src/line.stet and src/tuned.stet define):
+- At the time of each good sample that was added, the curve is within the tolerance that's in force at that time, rounding included. It stays so through every later repair or change. At the time of any other added sample, it shows that sample's quality (1, 2).
 - A new sample closes a gap exactly when it and the near end of the nearest stretch are neighbors: their numbers follow on in the same boot, their quality is the same, and they're no further apart than the signal allows. Every other gap stays a gap, and the time between two bad or uncertain neighbors shows their quality (2, 4).
 - A switch's curve holds each sample's value until the very time of its next neighbor, and each change is a kept point. Every kept point is a real sample (3).
-- A sample is added exactly when nothing covers its time, and otherwise changes no stretch or point. One that was added is a repeat if it's sent again. One with the same time as an added one is a conflict if its boot or quality differs, or its value differs by more than twice the tolerance (4, 10).
+- A sample is added exactly when nothing covers its time, and otherwise changes no stretch or point. One that was added is a repeat if it's sent again. One with the same time as an added one is a conflict if its boot or quality differs, or its value differs by more than twice the tolerance at that time (4, 10).
+- A change of tolerance is taken exactly when it already stands or is later than every sample. It replaces only one with the same time, and touches no stretch or point. No sample adds, alters or removes a change (14, 15).
 - A signal's stretches never overlap, its bookmark is the stretch that its last sample fell in, and its samples never touch another signal's stretches or points.
 
-**Proved of every change that the server saves** (src/state.stet): it leaves the history as those proofs need it, loses no sample that was added, and neither redefines nor removes a signal (1, 11).
+**Proved of everything that the server saves** (src/state.stet): it leaves the history as those proofs need it, loses no sample that was added, leaves the tolerance as it was at each sample's time and all earlier times, and neither redefines nor removes a signal (1, 11, 14).
 
 These proofs trust the store's tables to do what they claim. They start from an empty folder, and nothing checks that the rows in an existing one fit together. They begin where a sample is handed to the history, and stop at the value that's looked up for one time. So that each sample in a datagram gets that far, and that each reply is made correctly, are only tested.
 
 **Also proved:**
 - The code that records a batch calls a sample added only if it's then in the history, and a batch is acknowledged only after the store has reported a change saved (5, src/intake.stet). It's only tested that this change records every batch, that `r` and `c` are the history's own answers, and that each reply has its own batch's id and letters.
 - For any unbroken series of good samples, the points that the compressor keeps are real samples, and redraw every other one within the tolerance (src/series.stet). SAVINGS thins with that compressor.
-- The tolerance that's worked out for SAVINGS's `estimate` is exactly √(asked² − own²), rounded down to a millionth, and is 0 at the signal's own (8, src/thinning.stet). The counting is only tested.
+- The tolerance that's worked out for SAVINGS's `estimate` is exactly √(asked² − own²), rounded down to a millionth, and is 0 if those are the same (8, src/thinning.stet). The counting is only tested.
 - No datagram or request can make a parser panic.
 
 **Only tested:**
-- That no more points are kept than need be (6), and which ones a repair keeps. Generated samples are lost, repeated, delayed and contradicted, and after each one the history is compared with a model that remembers them all (src/model.tests).
+- That no more points are kept than need be (6), which ones a repair keeps, and that those beside a change of tolerance are kept (16). Generated samples are lost, repeated, delayed and contradicted, with changes of tolerance among them, and after each one the history is compared with a model that remembers them all (src/model.tests).
 - That a backlog that comes newest first keeps only its bends, however it's cut into batches (13), and that the order in which a batch's samples are added doesn't change which are refused (src/intake.tests).
 - Against that model too: an analog curve's values between its samples, and whether any other sample at a covered time is a repeat or a conflict (10).
-- POINTS, GAPS, CURVE and AVERAGE, against the model, over generated periods and in small pages. AVERAGE is also compared with the samples' own average, and GAPS with CURVE (12).
-- That acknowledged samples survive crashes, power failures and full disks (5). test/plant.py also kills the built server, and checks every sample against its replies.
-- SAVINGS's counts, against a slow compressor, on generated signals and periods: thinning to `safe` leaves every good sample within the tolerance asked for, `estimate` equals `safe` at the signal's own, and neither crosses a gap or bad quality (7, 8, 9).
+- POINTS, GAPS, CURVE, AVERAGE and TOLERANCES, against the model, over generated periods and in small pages. AVERAGE is also compared with the samples' own average, and GAPS with CURVE (12). Of these, only TOLERANCES is given generated changes of tolerance.
+- That acknowledged samples, and changes that were answered `OK`, survive crashes, power failures and full disks (5, 15). test/plant.py also kills the built server, and checks every sample against its replies.
+- SAVINGS's counts, against a slow compressor, on generated signals, changes and periods: thinning to `safe` leaves every good sample within the tolerance asked for, `estimate` equals `safe` at the signal's own, and neither crosses a gap, bad quality or a change (7, 8, 9).
 - What the parsers read, and a connection's limits.
 
 **Checked at run time** as well as proved: a signal is never redefined or removed.
 
-On one core, it took over 100,000 samples a second in large batches. With ten million points stored it used 120 MB of memory, and averaged them all in about two seconds.
+On one core, it took over 100,000 samples a second in large batches. With ten million points stored it used 120 MB of memory, and averaged them all in about two seconds. A signal with 5,000 changes over 600,000 samples was about as fast as one with none, since each change that its samples cross costs about as much as two more samples.
 
 ## The code
 
-Samples pass through `intake`, `batches` and `state`, in the order that `backlog` picks, to `history`, which stores them as a `stretch` of samples with no gap, and finds them again by `timeline`. Each good stretch has a `compressor`, which uses a `door` for an analog signal, and a `back_door` if its line grows back in time. Requests pass through `talk` and `requests` to `queries`. The lemmas behind the history's claims are in src/proofs/.
+Samples pass through `intake`, `batches` and `state`, in the order that `backlog` picks, to `history`, which stores them as a `stretch` of samples with no gap, and finds them again by `timeline`. Each good stretch has a `compressor`, which uses a `door` for an analog signal, and a `back_door` if its line grows back in time. `tolerances` holds each signal's changes. Requests pass through `talk` and `requests` to `queries`. The lemmas behind the history's claims are in src/proofs/.
