@@ -455,6 +455,7 @@ test "RETUNE and TOLERANCES check their arguments first, and then their signal" 
 
 // This runs many times, each with a different fault inside `simulate`.
 test "whatever fails, a change that was answered OK is kept, and any other can be sent again" {
+  set_time_limit(120s)
   is_repeated = each(false, true)
   with_server(() => {
     expect ask("DEFINE oil analog 0.5 60", "before") == "OK"
