@@ -261,7 +261,14 @@ pub fn History.retune(edit self, signal: Signal, change: Change) -> Bool {
   true
 }
 
+// For a signal that has no samples, and whose id will never be used again.
+pub fn History.retire(edit self, signal: Signal) { @tolerances.retire(signal) }
+
 // ## Reading
+
+pub fn History.has_samples(self, signal: Signal) -> Bool {
+  @stretch_through(signal, units.max_time) is not none
+}
 
 // What the redrawn curve shows at a time, or none in a gap.
 pub fn History.reading_at(self, signal: Signal, time: Time) -> Reading? {

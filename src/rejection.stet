@@ -6,5 +6,5 @@ pub type Rejection =
   | exists     // The signal already has a different definition.
   | full       // There's no room for another signal.
   | switch     // A switch has no tolerance.
-  | recorded   // The signal has a sample at the time of the change, or later.
+  | recorded   // The signal has a sample. For RETUNE, it's at the time of the change, or later.
   | tighter    // The tolerance is tighter than one that the signal has in that period.

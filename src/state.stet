@@ -11,6 +11,8 @@ const max_signals = 100_000
 pub type State {
   pub readonly signals: store.Table<Name, Signal> = store.Table(max_rows: max_signals),
   pub readonly history: History = History(),
+  // How many definitions have been taken back. Their ids are never given again.
+  retired_count: Size = 0,
 }
 
 pub State is store.Tables
@@ -19,8 +21,13 @@ pub const database = saved_state.Database<State>.new()
 
 pub State is saved_state.Stored {
   fn rules(before: State, after: State, edit tx: saved_state.Tx) {
-    signals_are_fixed = after.signals.all_old_rows(before.signals, _ => false)
-    kept_fixed = tx.keeps_rule("a signal is never redefined or removed", signals_are_fixed)
+    signals_are_fixed = after.signals.all_changes(before.signals, (_, old_row, new_row) => {
+      signal = old_row else return true
+      new_row is none and not after.history.has_samples(signal)
+    })
+
+    kept_fixed =
+      tx.keeps_rule("a signal is never redefined, or removed with samples", signals_are_fixed)
     proved require kept_fixed
 
     // No change spoils the history, loses a sample or alters the tolerance that one has. These are
@@ -34,9 +41,7 @@ pub State is saved_state.Stored {
 // Each signal has an id of its own and a sound history, and the ids still to be given have no rows.
 pub spec fn State.is_valid(self) -> Bool {
   are_sound = every name: Name {
-    if @signals.row(name) is some(signal) {
-      signal.id < @signals.size() and @history.is_sound(signal)
-    }
+    if @signals.row(name) is some(signal) { signal.id < @next_id() and @history.is_sound(signal) }
   }
 
   are_distinct = every name: Name, other: Name {
@@ -44,7 +49,7 @@ pub spec fn State.is_valid(self) -> Bool {
   }
 
   are_others_unused = every id: Size {
-    if id >= @signals.size() { @history.is_unused(id) }
+    if id >= @next_id() { @history.is_unused(id) }
   }
 
   @history.is_orderly() and are_sound and are_distinct and are_others_unused
@@ -69,6 +74,8 @@ pub fn State.new() -> State {
   State {}
 }
 
+fn State.next_id(self) -> Int { @signals.size() + @retired_count }
+
 // Repeating a definition does nothing, so a client that got no reply can send it again.
 pub fn State.define(edit self, name: Name, definition: Definition) {
   claim if succeeds { @signals.row(name)?.definition == definition }
@@ -80,7 +87,17 @@ pub fn State.define(edit self, name: Name, definition: Definition) {
   }
 
   if @signals.size() >= @signals.max_rows { fail Rejection.full }
-  @signals.insert(name, Signal { id: @signals.size(), definition })
+  @signals.insert(name, Signal { id: @next_id(), definition })
+}
+
+// A signal that has samples is refused, since an acknowledged sample must never be lost.
+pub fn State.undefine(edit self, name: Name) {
+  signal = @signals.get(name) else fail Rejection.undefined
+  if @history.has_samples(signal) { fail Rejection.recorded }
+
+  @signals.remove(name)
+  @retired_count += 1
+  @history.retire(signal)
 }
 
 pub fn State.retune(edit self, name: Name, change: Change) {
