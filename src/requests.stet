@@ -5,7 +5,7 @@ import ./rejection { Rejection }
 import ./signals { Change, Definition, Kind, Name }
 import ./units { Interval, Period, Time, Tolerance }
 
-pub type Request = define(Name, Definition) | retune(Name, Change) | query(Query)
+pub type Request = define(Name, Definition) | undefine(Name) | retune(Name, Change) | query(Query)
 pub type Query = signals(from: Text) | about(Name, Period, Question)
 
 pub type Question =
@@ -22,6 +22,7 @@ pub fn parse(line: [u8]) -> Request fails Rejection {
   arguments = words[1..]
   request = match command {
     "DEFINE" => parse_define(arguments)
+    "UNDEFINE" => parse_undefine(arguments)
     "RETUNE" => parse_retune(arguments)
     "SIGNALS" => parse_signals(arguments)
     "POINTS" | "CURVE" | "GAPS" | "TOLERANCES" | "AVERAGE" | "SAVINGS" =>
@@ -41,6 +42,11 @@ fn parse_define(arguments: [Str]) -> Request? {
   }
 
   :define(try Name.of(name), Definition { kind, max_silence: try parse_interval(silence) })
+}
+
+fn parse_undefine(arguments: [Str]) -> Request? {
+  [name] = arguments else return none
+  :undefine(try Name.of(name))
 }
 
 fn parse_retune(arguments: [Str]) -> Request? {

@@ -43,6 +43,10 @@ fn respond(line: [u8]) -> Text {
       database.change(rules.no_caller(), (state, _) => state.define(name, definition))
       "OK"
     }
+    :undefine(name) => {
+      database.change(rules.no_caller(), (state, _) => state.undefine(name))
+      "OK"
+    }
     :retune(name, change) => {
       database.change(rules.no_caller(), (state, _) => state.retune(name, change))
       "OK"
