@@ -577,3 +577,51 @@ test "a signal that's defined after an UNDEFINE and a restart shares nothing wit
     expect ask("TOLERANCES oil 0 99", "after") == "OK 2\n0 0.5\n45 2"
   })
 }
+
+// This runs many times, each with a different fault inside `simulate`.
+test "whatever fails, a definition is taken back whole or not at all, and for good after an OK" {
+  set_time_limit(120s)
+  with_server(() => {
+    for request in ["DEFINE oil analog 0.5 60", "RETUNE oil 45 2"] {
+      expect ask(request, "before") == "OK"
+    }
+
+    reply = simulate(() => ask("UNDEFINE oil", "first"))
+    power_loss()
+    start([])
+    listed = ask("TOLERANCES oil 0 99")
+    expect listed == "ERR undefined" or (listed == "OK 2\n0 0.5\n45 2" and reply != "OK")
+
+    expect ask("UNDEFINE oil") == if listed == "ERR undefined" { "ERR undefined" } else { "OK" }
+    expect ask("DEFINE oil analog 1 60") == "OK"
+    expect ask("TOLERANCES oil 0 99") == "OK 1\n0 1"
+  })
+}
+
+test "an UNDEFINE that can't be saved changes nothing" {
+  with_server(() => {
+    expect_ok(["DEFINE oil analog 0.5 60", "RETUNE oil 45 2"])
+    set_disk_fault(:full)
+    expect ask("UNDEFINE oil") == "ERR unavailable"
+    expect ask("TOLERANCES oil 0 99") == "OK 2\n0 0.5\n45 2"
+  })
+}
+
+test "when UNDEFINEs race with a first sample, just one wins, and an added sample is kept" {
+  controller = each(0..3)
+  with_server(() => {
+    expect ask("DEFINE pump switch 60") == "OK"
+    replies = simulate(only: [], () => tasks.map_index(3, i => {
+      if i == controller {
+        send(["pump 1 10 1 good"])
+      } else {
+        ask("UNDEFINE pump", "engineer-{i}")
+      }
+    }))
+
+    expect (replies.sorted(), ask("POINTS pump 0 99")) is (
+      ["ACK 1 a", "ERR recorded", "ERR recorded"],
+      "OK 1\n10 1 start",
+    ) | (["ACK 1 u", "ERR undefined", "OK"], "ERR undefined")
+  })
+}
