@@ -13,6 +13,7 @@ from concurrent.futures import ThreadPoolExecutor
 
 ADDRESS = ("127.0.0.1", int(os.environ["PORT"]))
 MAX_DATAGRAM = 65_507
+MAX_SIGNALS = 100_000
 SAMPLES = 30_000
 START = 1_800_000_000
 END = START + SAMPLES - 1
@@ -36,6 +37,20 @@ def ask(request, has_rows=False):
         header = reader.readline().split()
         assert header[0] == "OK", (request, header)
         return header, [reader.readline().split() for _ in range(int(header[1]) if has_rows else 0)]
+
+
+def ask_all(requests):
+    """Returns the replies in no particular order. Many connections let the changes share syncs."""
+
+    def ask_in_turn(share):
+        with socket.create_connection(ADDRESS, timeout=60) as connection:
+            connection.sendall("".join(request + "\n" for request in share).encode())
+            reader = connection.makefile()
+            return [reader.readline().strip() for _ in share]
+
+    count = min(len(requests), 100)
+    with ThreadPoolExecutor(count) as pool:
+        return sum(pool.map(ask_in_turn, [requests[i::count] for i in range(count)]), [])
 
 
 def all_pages(command, name, step=""):
@@ -134,6 +149,26 @@ def check_retuned():
     assert 10_000 < int(header[4]) < int(header[2]) == kept < SAMPLES * 2 / 3, header
 
 
+def check_undefined():
+    """A signal with many planned changes is taken back, and so is one in a plant that's full."""
+    ask("DEFINE slip analog 1 6")
+    assert set(ask_all([f"RETUNE slip {START + i} 2" for i in range(10_500)])) == {"OK"}
+    room = MAX_SIGNALS - int(ask("SIGNALS")[0][1])
+    assert set(ask_all([f"DEFINE spare{i} switch 60" for i in range(room)])) == {"OK"}
+
+    for request, reply in [
+        ("DEFINE extra switch 60", "ERR full"),
+        ("UNDEFINE steam", "ERR recorded"),
+        ("UNDEFINE slip", "OK"),
+        ("DEFINE slip analog 1 60", "OK"),
+        ("UNDEFINE spare0", "OK"),
+        ("DEFINE extra switch 60", "OK"),
+        ("DEFINE spare0 switch 60", "ERR full"),
+    ]:
+        assert ask_all([request]) == [reply], request
+    assert all_pages("TOLERANCES", "slip") == [["0", "1"]]
+
+
 def main():
     samples = {name: generate(name) for name in TOLERANCES}
     batches = {
@@ -156,6 +191,7 @@ def main():
         assert kept["steam"] < SAMPLES / 50, kept
         check_backlog()
         check_retuned()
+        check_undefined()
         server.terminate()
         assert server.wait(timeout=20) == 0
     finally:
