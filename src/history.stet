@@ -267,6 +267,8 @@ pub fn History.retire(edit self, signal: Signal) { @tolerances.retire(signal) }
 // ## Reading
 
 pub fn History.has_samples(self, signal: Signal) -> Bool {
+  claim if @is_orderly() { result == not @is_blank(signal) }
+
   @stretch_through(signal, units.max_time) is not none
 }
 

@@ -32,6 +32,11 @@ pub spec fn History.covers(self, signal: Signal, time: Time) -> Bool {
   any stretch: Stretch { @has(signal, stretch) and stretch.spans(time) }
 }
 
+// Whether the signal has no samples, of any quality.
+pub spec fn History.is_blank(self, signal: Signal) -> Bool {
+  every time: Time { not @covers(signal, time) }
+}
+
 // Whether each of the signal's stretches has the points that it needs, and there are no others.
 pub spec fn History.is_sound(self, signal: Signal) -> Bool {
   do_stretches_fit = every stretch: Stretch {

@@ -33,7 +33,7 @@ pub State is saved_state.Stored {
     // No change spoils the history, loses a sample or alters the tolerance that one has. These are
     // proved, and never run.
     if not tx.skips_proof {
-      proved require if before.is_valid() { after.is_valid() and after.extends(before) }
+      proved require if before.is_valid() { after.is_valid() and after.keeps_samples_of(before) }
     }
   }
 }
@@ -64,6 +64,29 @@ pub spec fn State.extends(self, before: State) -> Bool {
   }
 }
 
+// Like `extends`, but a signal that had no samples may be gone.
+spec fn State.keeps_samples_of(self, before: State) -> Bool {
+  every name: Name {
+    if before.signals.row(name) is some(signal) {
+      (@signals.row(name) == signal and @history.extends(before.history, signal))
+        or (@signals.row(name) is none and before.history.is_blank(signal))
+    }
+  }
+}
+
+// Whether every other name has the same definition, stretches, points and changes in both.
+spec fn State.differs_only_at(self, before: State, name: Name) -> Bool {
+  every other: Name {
+    if other != name {
+      @signals.row(other) == before.signals.row(other)
+        and if @signals.row(other) is some(signal) {
+          @history.agrees_on(before.history, signal.id)
+            and @history.tolerances.agrees_on(before.history.tolerances, signal.id)
+        }
+    }
+  }
+}
+
 pub spec fn State.records(self, name: Name, sample: Sample) -> Bool {
   @signals.row(name) is some(signal) and @history.records(signal, sample)
 }
@@ -80,6 +103,12 @@ fn State.next_id(self) -> Int { @signals.size() + @retired_count }
 pub fn State.define(edit self, name: Name, definition: Definition) {
   claim if succeeds { @signals.row(name)?.definition == definition }
   claim if (old self).is_valid() { @is_valid() and @extends(old self) }
+  claim @differs_only_at(old self, name)
+
+  // A name that's defined afresh inherits no stretch, point or change.
+  claim if (old self).is_valid() and (old @signals).row(name) is none {
+    if @signals.row(name) is some(fresh) { @history.is_unused(fresh.id) }
+  }
 
   if @signals.get(name) is some(signal) {
     if signal.definition != definition { fail Rejection.exists }
@@ -92,17 +121,43 @@ pub fn State.define(edit self, name: Name, definition: Definition) {
 
 // A signal that has samples is refused, since an acknowledged sample must never be lost.
 pub fn State.undefine(edit self, name: Name) {
+  spec before = old self
+  claim if before.is_valid() {
+    succeeds == (before.signals.row(name) is some(defined) and before.history.is_blank(defined))
+  }
+
+  claim if succeeds {
+    @signals.row(name) is none and @signals.size() == before.signals.size() - 1
+  }
+
+  claim if fails { identical(self, before) }
+  claim if before.is_valid() { @is_valid() and @keeps_samples_of(before) }
+  claim if before.is_valid() { @differs_only_at(before, name) }
+
+  // No sample is lost, whichever signal it's of.
+  claim every any_name: Name, sample: Sample {
+    if before.is_valid() and before.records(any_name, sample) { @records(any_name, sample) }
+  }
+
   signal = @signals.get(name) else fail Rejection.undefined
   if @history.has_samples(signal) { fail Rejection.recorded }
 
   @signals.remove(name)
   @retired_count += 1
   @history.retire(signal)
+  prove every other: Signal {
+    if other.id != signal.id and before.history.is_sound(other) {
+      @history.is_sound(other) and @history.extends(before.history, other)
+    }
+  } by {
+    signal_is_undisturbed(before.history, @history, other)
+  }
 }
 
 pub fn State.retune(edit self, name: Name, change: Change) {
   spec before = old self
   claim if before.is_valid() { @is_valid() and @extends(before) }
+  claim if before.is_valid() { @differs_only_at(before, name) }
   claim if before.is_valid() and succeeds {
     @signals.row(name) is some(retuned)
       and @history.tuned(retuned).change_at(change.time) == change.tolerance
@@ -127,6 +182,7 @@ pub fn State.add(edit self, name: Name, sample: Sample) -> Outcome? {
   spec before = old self
   claim (result is none) == (before.signals.row(name) is none)
   claim if before.is_valid() { @is_valid() and @extends(before) }
+  claim if before.is_valid() { @differs_only_at(before, name) }
   claim if before.is_valid() and result == :added { @records(name, sample) }
 
   signal = try @signals.get(name)
