@@ -30,6 +30,14 @@ To act on SAVINGS, retune the signal from any time after its last sample:
     ask 'POINTS steam 50 99'          # OK 3 / 50 2 joined / 60 2 joined / 80 2 joined
     ask 'TOLERANCES steam 0 99'       # OK 2 / 0 0.5 / 60 2.5
 
+To mend a slip in DEFINE, take it back before the signal's first sample, and define it again:
+
+    ask 'DEFINE flow analog 0.5 6'    # OK
+    ask 'DEFINE flow analog 0.5 60'   # ERR exists
+    ask 'UNDEFINE flow'               # OK
+    ask 'DEFINE flow analog 0.5 60'   # OK
+    ask 'UNDEFINE steam'              # ERR recorded
+
 ## The protocol
 
 Both sides speak lines of words. A time is in seconds since 1970, up to the year 9999, and a value is within ±10¹². Both are exact decimals of up to six places, and more places are refused. A signal's name has up to 128 letters, digits and `._-/:`.
@@ -62,7 +70,8 @@ Once the batch is on disk, the reply is `ACK id` and a letter for each line: `a`
 
 | Request | Reply |
 |-|-|
-| `DEFINE name analog tolerance silence`, `DEFINE name switch silence` | `OK`. Samples that are more than `silence` seconds apart have a gap between them. A definition can be repeated, but not changed. |
+| `DEFINE name analog tolerance silence`, `DEFINE name switch silence` | `OK`. Samples that are more than `silence` seconds apart have a gap between them. DEFINE can repeat a definition, but not change it. |
+| `UNDEFINE name` | `OK`, once it's on disk. It takes back the definition of a signal that has no samples. |
 | `RETUNE name from tolerance` | `OK`, once it's on disk. An analog signal has that tolerance from the time `from`, inclusive, until its next change. |
 | `SIGNALS [from]` | A listing of the definitions, by name. A row ends with `retuned` unless the signal's only change is its defined tolerance at time 0. |
 | `TOLERANCES name from to` | A listing of `time tolerance`: the change that's in force at `from`, with the time that it began, and each later one through `to`. |
@@ -71,6 +80,16 @@ Once the batch is on disk, the reply is `ACK id` and a letter for each line: `a`
 | `GAPS name from to` | A listing of all the time that has no line, as `from to reason`, in order of time. |
 | `AVERAGE name from to` | `OK value seconds`: the curve's time-weighted average, and how much of the period had a line. It's `OK none 0` if none did. |
 | `SAVINGS name from to tolerance` | `OK kept n safe n estimate n`: the points kept now, those left if they were thinned with every sample still within that tolerance, and a guess at how many it would have kept from the start. |
+
+**A definition can only be taken back until the signal's first sample,** since an acknowledged sample is never lost. So check SIGNALS before the controller starts sending. UNDEFINE has these replies:
+
+| Reply | Meaning |
+|-|-|
+| `OK` | The name is like one that was never defined. Its planned changes of tolerance are canceled, it no longer counts toward the limit of 100,000 signals, and its samples are answered `u` until DEFINE uses it afresh. |
+| `ERR arguments` | The request doesn't have exactly one name. There are no patterns. Nothing changes. |
+| `ERR undefined` | The name isn't defined, or was already taken back. Nothing changes. |
+| `ERR recorded` | The signal has a sample, of any quality. Nothing changes. |
+| `ERR unavailable` | The server couldn't save it, or can't tell whether it did. After this or no reply, send it again before you define the name afresh. `ERR undefined` then means that it's already gone. |
 
 **A change of tolerance has to be later than the signal's last sample,** of any quality, or the reply is `ERR recorded`. The server's clock plays no part, so **a sample that's dated in the future rules out any change up to its time.**
 
@@ -106,7 +125,12 @@ The numbers are those of the rules in NOTES.md.
 - A change of tolerance is taken exactly when it already stands or is later than every sample. It replaces only one with the same time, and touches no stretch or point. No sample adds, alters or removes a change (14, 15).
 - A signal's stretches never overlap, its bookmark is the stretch that its last sample fell in, and its samples never touch another signal's stretches or points.
 
-**Proved of everything that the server saves** (src/state.stet): it leaves the history as those proofs need it, loses no sample that was added, leaves the tolerance as it was at each sample's time and all earlier times, and neither redefines nor removes a signal (1, 11, 14).
+**Proved of everything that the server saves** (src/state.stet): it leaves the history as those proofs need it, loses no sample that was added, leaves the tolerance as it was at each sample's time and all earlier times, never redefines a signal, and removes only one that has no samples (1, 5, 11, 14).
+
+**Proved of taking back a definition** (src/state.stet):
+- It's done exactly when the name is defined and has no samples, and there's then one signal fewer. Otherwise nothing changes (5, 11).
+- Neither it, nor any definition, change of tolerance or sample before or after it, touches another signal's definition, stretches, points or changes (17).
+- A name that's defined afresh starts with no stretch, point or stored change (18).
 
 These proofs trust the store's tables to do what they claim. They start from an empty folder, and nothing checks that the rows in an existing one fit together. They begin where a sample is handed to the history, and stop at the value that's looked up for one time. So that each sample in a datagram gets that far, and that each reply is made correctly, are only tested.
 
@@ -121,13 +145,14 @@ These proofs trust the store's tables to do what they claim. They start from an 
 - That a backlog that comes newest first keeps only its bends, however it's cut into batches (13), and that the order in which a batch's samples are added doesn't change which are refused (src/intake.tests).
 - Against that model too: an analog curve's values between its samples, and whether any other sample at a covered time is a repeat or a conflict (10).
 - POINTS, GAPS, CURVE, AVERAGE and TOLERANCES, against the model, over generated periods and in small pages. AVERAGE is also compared with the samples' own average, and GAPS with CURVE (12). Of these, only TOLERANCES is given generated changes of tolerance.
-- That acknowledged samples, and changes that were answered `OK`, survive crashes, power failures and full disks (5, 15). test/plant.py also kills the built server, and checks every sample against its replies.
+- That the replies about a signal are the same whatever other definitions were taken back, its own earlier ones included (17, 18). Generated requests and samples for several names are compared with a model that keeps each definition apart (src/state.tests).
+- That acknowledged samples, and each RETUNE and UNDEFINE that was answered `OK`, survive crashes, power failures and full disks (5, 15, 19). test/plant.py also kills the built server, and checks every sample against its replies.
 - SAVINGS's counts, against a slow compressor, on generated signals, changes and periods: thinning to `safe` leaves every good sample within the tolerance asked for, `estimate` equals `safe` at the signal's own, and neither crosses a gap, bad quality or a change (7, 8, 9).
 - What the parsers read, and a connection's limits.
 
-**Checked at run time** as well as proved: a signal is never redefined or removed.
+**Checked at run time** as well as proved: a signal is never redefined, or removed once it has a sample.
 
-On one core, it took over 100,000 samples a second in large batches. With ten million points stored it used 120 MB of memory, and averaged them all in about two seconds. A signal with 5,000 changes over 600,000 samples was about as fast as one with none, since each change that its samples cross costs about as much as two more samples.
+On one core, it took over 100,000 samples a second in large batches. With ten million points stored it used 120 MB of memory, and averaged them all in about two seconds. A signal with 5,000 changes over 600,000 samples was about as fast as one with none, since each change that its samples cross costs about as much as two more samples. Taking back a signal with 500,000 planned changes took a few milliseconds. Canceled changes stay on disk, where nothing reads them.
 
 ## The code
 
