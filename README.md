@@ -115,45 +115,52 @@ A rejection is `ERR` and a word that src/rejection.stet explains. `ERR command` 
 
 ## How sure each rule is
 
-The numbers are those of the rules in NOTES.md.
+The numbers are those of the rules in NOTES.md. An *added* sample is one that's answered `a`. Nothing here promises that the curve is near a sample that's answered `c`, or one that's sent again with another value.
 
-**Proved of the stored history,** for any samples and changes of tolerance, in any order of arrival (src/history.stet, in terms that src/layout.stet, src/line.stet and src/tuned.stet define):
-- At the time of each good sample that was added, the curve is within the tolerance that's in force at that time, rounding included. It stays so through every later repair or change. At the time of any other added sample, it shows that sample's quality (1, 2).
-- A new sample closes a gap exactly when it and the near end of the nearest stretch are neighbors: their numbers follow on in the same boot, their quality is the same, and they're no further apart than the signal allows. Every other gap stays a gap, and the time between two bad or uncertain neighbors shows their quality (2, 4).
-- A switch's curve holds each sample's value until the very time of its next neighbor, and each change is a kept point. Every kept point is a real sample (3).
-- A sample is added exactly when nothing covers its time, and otherwise changes no stretch or point. One that was added is a repeat if it's sent again. One with the same time as an added one is a conflict if its boot or quality differs, or its value differs by more than twice the tolerance at that time (4, 10).
-- A change of tolerance is taken exactly when it already stands or is later than every sample. It replaces only one with the same time, and touches no stretch or point. No sample adds, alters or removes a change (14, 15).
-- A signal's stretches never overlap, its bookmark is the stretch that its last sample fell in, and its samples never touch another signal's stretches or points.
+**Proved of the curve,** for any samples and changes of tolerance, in any order of arrival (src/history.stet):
+- At the time of each good sample that was added, the curve is within the tolerance for that time, rounding included. No later sample or change undoes that (1).
+- At the time of each bad or uncertain sample that was added, the curve shows that quality (2).
+- When a sample is added, it's joined to the nearest one on either side exactly if the two are *neighbors*: they have the same boot and quality, consecutive numbers, and no more than the signal's silence between them. Every other gap stays a gap. Between bad or uncertain neighbors, the curve shows their quality (2, 4).
+- A switch holds each value until the very time of its next neighbor, and each change that was added is a kept point (3).
+- Every kept point is a real sample.
 
-**Proved of everything that the server saves** (src/state.stet): it leaves the history as those proofs need it, loses no sample that was added, leaves the tolerance as it was at each sample's time and all earlier times, never redefines a signal, and removes only one that has no samples (1, 5, 11, 14).
+**Proved of repeats, conflicts and RETUNE** (src/history.stet):
+- A sample is added exactly when its time has no sample yet, and isn't between two neighbors that are joined. Otherwise the curve stays as it was (10).
+- An added sample that's sent again is a repeat (4).
+- A sample with the time of an added one is a conflict if its boot or quality differs, or if its value differs by more than twice the tolerance (10).
+- A change of tolerance is accepted exactly when it repeats one that stands, or is later than all of the signal's samples. It alters no kept point, and replaces only a change with the same time. No sample alters a change (14, 15).
 
-**Proved of taking back a definition** (src/state.stet):
-- It's done exactly when the name is defined and has no samples, and there's then one signal fewer. Otherwise nothing changes (5, 11).
-- Neither it, nor any definition, change of tolerance or sample before or after it, touches another signal's definition, stretches, points or changes (17).
-- A name that's defined afresh starts with no stretch, point or stored change (18).
-
-These proofs trust the store's tables to do what they claim. They start from an empty folder, and nothing checks that the rows in an existing one fit together. They begin where a sample is handed to the history, and stop at the value that's looked up for one time. So that each sample in a datagram gets that far, and that each reply is made correctly, are only tested.
+**Proved of everything that the server saves** (src/state.stet):
+- It loses no added sample, and never alters the tolerance at or before a sample's time (5, 14).
+- It never alters a definition, and removes only a signal that has no samples. This is also checked at run time (11).
+- UNDEFINE removes the signal exactly when the name is defined and has no samples. Otherwise it changes nothing (5, 11).
+- No DEFINE, UNDEFINE, RETUNE or sample touches what's stored for another signal (17).
+- A name that's defined afresh starts with no samples, and no earlier change of tolerance (18).
 
 **Also proved:**
-- The code that records a batch calls a sample added only if it's then in the history, and a batch is acknowledged only after the store has reported a change saved (5, src/intake.stet). It's only tested that this change records every batch, that `r` and `c` are the history's own answers, and that each reply has its own batch's id and letters.
-- For any unbroken series of good samples, the points that the compressor keeps are real samples, and redraw every other one within the tolerance (src/series.stet). SAVINGS thins with that compressor.
-- The tolerance that's worked out for SAVINGS's `estimate` is exactly √(asked² − own²), rounded down to a millionth, and is 0 if those are the same (8, src/thinning.stet). The counting is only tested.
-- No datagram or request can make a parser panic.
+- A batch's sample only counts as added if it's then in the history, and no `ACK` is sent until the store has reported a successful save (5, src/intake.stet).
+- The compressor that SAVINGS thins with keeps only points that it's given, and redraws the others within the tolerance that it's given (src/series.stet).
+- The tolerance that `estimate` thins by is exactly √(asked² − own²), rounded down to a millionth (8, src/thinning.stet).
+- No datagram or request can cause a panic while it's being parsed.
+
+**Where the proofs stop.** They're about what's stored, and the curve's value at one time, and they leave out these things:
+- **The way in and out is only tested:** that each sample and request reaches the history as it was sent, that a save includes every batch that it acknowledges, and that each reply is right and is made without a panic. That goes for an `ACK`'s id and letters, every listing and average, and both of SAVINGS's counts.
+- **Surviving a crash or a power failure is only tested.** The proofs trust the store to keep what it's given.
+- **They assume that the data folder began empty,** and that only this program has written to it. Nothing checks that the rows in an existing one fit together.
 
 **Only tested:**
 - That no more points are kept than need be (6), which ones a repair keeps, and that those beside a change of tolerance are kept (16). Generated samples are lost, repeated, delayed and contradicted, with changes of tolerance among them, and after each one the history is compared with a model that remembers them all (src/model.tests).
 - That a backlog that comes newest first keeps only its bends, however it's cut into batches (13), and that the order in which a batch's samples are added doesn't change which are refused (src/intake.tests).
-- Against that model too: an analog curve's values between its samples, and whether any other sample at a covered time is a repeat or a conflict (10).
+- Against that model too: an analog curve's values between its samples, and whether a refused sample is a repeat or a conflict, where the proofs leave that open (10).
 - POINTS, GAPS, CURVE, AVERAGE and TOLERANCES, against the model, over generated periods and in small pages. AVERAGE is also compared with the samples' own average, and GAPS with CURVE (12). Of these, only TOLERANCES is given generated changes of tolerance.
 - That the replies about a signal are the same whatever other definitions were taken back, its own earlier ones included (17, 18). Generated requests and samples for several names are compared with a model that keeps each definition apart (src/state.tests).
+- That UNDEFINE frees the name, and a place among the 100,000 signals, for DEFINE to use.
 - That acknowledged samples, and each RETUNE and UNDEFINE that was answered `OK`, survive crashes, power failures and full disks (5, 15, 19). test/plant.py also kills the built server, and checks every sample against its replies.
 - SAVINGS's counts, against a slow compressor, on generated signals, changes and periods: thinning to `safe` leaves every good sample within the tolerance asked for, `estimate` equals `safe` at the signal's own, and neither crosses a gap, bad quality or a change (7, 8, 9).
 - What the parsers read, and a connection's limits.
-
-**Checked at run time** as well as proved: a signal is never redefined, or removed once it has a sample.
 
 On one core, it took over 100,000 samples a second in large batches. With ten million points stored it used 120 MB of memory, and averaged them all in about two seconds. A signal with 5,000 changes over 600,000 samples was about as fast as one with none, since each change that its samples cross costs about as much as two more samples. Taking back a signal with 500,000 planned changes took a few milliseconds. Canceled changes stay on disk, where nothing reads them.
 
 ## The code
 
-Samples pass through `intake`, `batches` and `state`, in the order that `backlog` picks, to `history`, which stores them as a `stretch` of samples with no gap, and finds them again by `timeline`. Each good stretch has a `compressor`, which uses a `door` for an analog signal, and a `back_door` if its line grows back in time. `tolerances` holds each signal's changes. Requests pass through `talk` and `requests` to `queries`. The lemmas behind the history's claims are in src/proofs/.
+Samples pass through `intake`, `batches` and `state`, in the order that `backlog` picks, to `history`, which stores them as a `stretch` of samples with no gap, and finds them again by `timeline`. Each good stretch has a `compressor`, which uses a `door` for an analog signal, and a `back_door` if its line grows back in time. `tolerances` holds each signal's changes. Requests pass through `talk` and `requests` to `queries`. The history's claims use terms that `layout`, `line` and `tuned` define, and the lemmas behind them are in src/proofs/.
