@@ -287,6 +287,18 @@ test "samples and changes, in any order, leave the model's verdicts, points and 
   expect_events_as_modeled(plant.surroundings(edit rng, kind), kind, events)
 }
 
+// On disk, every search that passes a removed row has to step over it.
+test "no row of points is ever removed, in any order of arrival" (seed: u32) {
+  kind = each(Kind.analog(4), Kind.switch)
+  var rng = random.new(seed), history = History()
+  for event in eventful(edit rng, kind) {
+    :sample(arrival) = event else continue
+    before = history.points.all().keys()
+    _ = history.add(signal_of(kind), arrival)
+    expect before.all(key => history.points.has(key))
+  }
+}
+
 // This shares nothing with the model.
 test "each sample stays within the tolerance that it arrived under, which never changes" (
   seed: u32,

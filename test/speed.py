@@ -77,18 +77,19 @@ def batches(items, size=1500):
 failures = []
 
 
-def compare(what, servers, steps, run):
+def compare(what, servers, steps, run, measure=sum):
     """Runs each step on both servers, which have to give the same replies. Returns those."""
-    seconds, replies = [0, 0], [[], []]
+    seconds, replies = [[], []], [[], []]
     for step in steps:
         for i, server in enumerate(servers):
             began = time.monotonic()
             replies[i].append(run(server, step))
-            seconds[i] += time.monotonic() - began
+            seconds[i].append(time.monotonic() - began)
 
     assert replies[0] == replies[1], what
-    print(f"{what}: {seconds[1]:.3f} s, against {seconds[0]:.3f} s in order", flush=True)
-    if seconds[1] > MAX_RATIO * seconds[0]:
+    ordered, other = map(measure, seconds)
+    print(f"{what}: {1000 * other:.2f} ms, against {1000 * ordered:.2f} in order", flush=True)
+    if other > MAX_RATIO * ordered:
         failures.append(what)
     return replies[0]
 
