@@ -7,7 +7,7 @@ import ./samples { Outcome, Reading, Sample }
 import ./segment { Point }
 import ./signals { Change, Signal }
 import ./stretch {
-  Growth, Repair, Stretch, is_implied, is_stored, neighbors_redraw, repair_loses_nothing,
+  Growth, Repair, Stretch, is_implied, neighbors_redraw, repair_loses_nothing,
   stretch_is_undisturbed, stretch_outlasts_retuning,
 }
 import ./timeline { is_vacant }
@@ -19,7 +19,8 @@ type Key = (Size, Time)  // a signal's id, and a time
 pub type History {
   // By the time of their first sample.
   stretches: store.Table<Key, Stretch, store.OnDisk> = store.Table(),
-  // The points that each good stretch keeps, apart from its last.
+  // The points that each good stretch keeps between its first and its last. Those two may yet be
+  // dropped, and a removed row would slow each search that passes it, so the stretch holds them.
   points: store.Table<Key, Value, store.OnDisk> = store.Table(),
   // For each signal, the start of the stretch that a sample last fell in. It's only for speed.
   bookmarks: store.Table<Size, Time> = store.Table(),
@@ -181,8 +182,15 @@ fn History.join(
   }
 
   joint = try earlier.join(later, signal.definition, span, growth)
-  if joint.keep is some(point) { @points.put((signal.id, point.time), point.value) }
-  if joint.drop is some(time) { @points.remove((signal.id, time)) }
+  if joint.keep is some(point) and earlier.first.time < point.time {
+    @points.put((signal.id, point.time), point.value)
+  }
+
+  if joint.drop is some(time) {
+    @points.remove((signal.id, time))  // It only has a row if an older build wrote the stretch.
+  } else if later.first != later.last and later.first.point() is some(seam) {
+    @points.put((signal.id, seam.time), seam.value)
+  }
 
   spec repair = Repair {
     signal: @tuned(signal),
@@ -193,7 +201,7 @@ fn History.join(
     after: @points,
   }
 
-  prove joint.turns(old @points, @points, signal.id)
+  prove joint.turns(later, old @points, @points, signal.id)
   proof if repair.is_proper() { repair_loses_nothing(repair) }
   joint.stretch
 }
@@ -301,7 +309,7 @@ fn History.reading_in(self, signal: Signal, stretch: Stretch, time: Time) -> Rea
   }
 
   end = stretch.last.point() else return stretch.last.reading
-  from = @point_through(signal, stretch, time) else end
+  from = @point_through(signal, stretch, time)
   to = @point_after(signal, stretch, time) else end
   drawn = signal.definition.kind.redraw(from, to, time)
   prove every sample: Point {
@@ -333,18 +341,14 @@ pub fn History.visit_points(self, signal: Signal, period: Period, visit: fn(Poin
     if end.time < period.from or stretch.first.time > period.to { return :go_on }
 
     if end.time > period.from and stretch.first != stretch.last {
-      start = if period.from <= stretch.first.time {
-        stretch.first.time
-      } else {
-        @point_through(signal, stretch, period.from)?.time
-          else panic("a line's first point is kept")
+      start = @point_through(signal, stretch, period.from)
+      if visit(start, start.time == stretch.first.time) is :stop or start.time >= period.to {
+        return :stop
       }
 
-      for row in @points.all().from((signal.id, start)).before((signal.id, end.time)) {
+      for row in @points.all().after((signal.id, start.time)).before((signal.id, end.time)) {
         point = Point { time: row.key().1, value: row.value() }
-        if visit(point, point.time == stretch.first.time) is :stop or point.time >= period.to {
-          return :stop
-        }
+        if visit(point, false) is :stop or point.time >= period.to { return :stop }
       }
     }
 
@@ -362,10 +366,14 @@ pub fn History.visit_stretches(self, signal: Signal, period: Period, visit: fn(S
   }
 }
 
-// The stretch's latest row in `points` that isn't after `time`.
-fn History.point_through(self, signal: Signal, stretch: Stretch, time: Time) -> Point? {
-  (at, value) = try timeline.last(@points, signal.id, stretch.first.time, time)
-  Point { time: at, value }
+// The good stretch's latest row in `points` that isn't after `time`, or else its first point.
+fn History.point_through(self, signal: Signal, stretch: Stretch, time: Time) -> Point {
+  if stretch.first.time < time
+      and timeline.last(@points, signal.id, stretch.first.time, time) is some((at, value)) {
+    return Point { time: at, value }
+  }
+
+  stretch.first.point() else panic("the stretch is good")
 }
 
 // The stretch's earliest row in `points` that's after `time`.

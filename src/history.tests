@@ -299,6 +299,30 @@ test "no row of points is ever removed, in any order of arrival" (seed: u32) {
   }
 }
 
+// Older builds gave each line's first point a row.
+fn History.store_first_points(edit self) {
+  for ((id, time), stretch) in @stretches.all().to_list() {
+    if stretch.first != stretch.last and stretch.first.point() is some(first) {
+      @points.put((id, time), first.value)
+    }
+  }
+}
+
+test "a history that an older build began goes on as the model says" (seed: u32) {
+  kind = each(Kind.analog(4), Kind.switch)
+  signal = signal_of(kind)
+  var rng = random.new(seed), history = History(), expected = Model(kind)
+  events = eventful(edit rng, kind)
+  upgrade = rng.below(events.size)
+  for i, event in events {
+    if i == upgrade { history.store_first_points() }
+    :sample(arrival) = event else continue
+    expect history.add(signal, arrival) == expected.add(arrival)
+    expect kept_points(history, signal) == expected.lines().flat_map(line => line)
+    expect history.reading_at(signal, arrival.time + 1) == expected.reading_at(arrival.time + 1)
+  }
+}
+
 // This shares nothing with the model.
 test "each sample stays within the tolerance that it arrived under, which never changes" (
   seed: u32,

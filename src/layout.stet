@@ -121,8 +121,8 @@ spec fn History.has_end(self, signal: Signal, sample: Sample) -> Bool {
 }
 
 pub spec fn History.has_point(self, signal: Signal, point: Point) -> Bool {
-  is_stored(@points, signal.id, point)
-    or any stretch: Stretch { @has(signal, stretch) and stretch.last.point() == point }
+  @points.row((signal.id, point.time)) == point.value
+    or any end: Sample { @has_end(signal, end) and end.point() == point }
 }
 
 // **Switches.** Where a switch's value differs from a microsecond before, there's a kept point.

@@ -5,15 +5,20 @@ pub type Points = Timeline<Value>
 
 pub spec fn Stretch.spans(self, time: Time) -> Bool { @first.time <= time <= @last.time }
 
-pub spec fn is_stored(points: Points, id: Size, point: Point) -> Bool {
-  points.row((id, point.time)) == point.value
+// The value that's stored for a time before the stretch's last. The stretch holds the first itself.
+pub spec fn Stretch.stored_at(self, points: Points, id: Size, time: Time) -> Value? {
+  if @first.time == time < @last.time { @first.point()?.value } else { points.row((id, time)) }
 }
 
-// Whether the latest stored point from `start` through the sample's time has the sample's value.
-spec fn is_held(points: Points, id: Size, start: Time, sample: Point) -> Bool {
+pub spec fn Stretch.stores(self, points: Points, id: Size, point: Point) -> Bool {
+  @stored_at(points, id, point.time) == point.value
+}
+
+// Whether the stretch's latest stored point through the sample's time has the sample's value.
+spec fn Stretch.holds(self, points: Points, id: Size, sample: Point) -> Bool {
   any since: Time {
-    start <= since <= sample.time
-      and points.row((id, since)) == sample.value
+    @first.time <= since <= sample.time
+      and @stored_at(points, id, since) == sample.value
       and is_vacant(points, id, since, sample.time)
   }
 }
@@ -23,7 +28,7 @@ spec fn Stretch.settled_from(self) -> Time { @back_door?.hinge().time else @firs
 
 // Whether a point is kept, and will be whatever joins the stretch's end.
 spec fn Stretch.keeps(self, points: Points, id: Size, point: Point) -> Bool {
-  (point.time < @last.time and is_stored(points, id, point)) or @compressor == :needed(point)
+  (point.time < @last.time and @stores(points, id, point)) or @compressor == :needed(point)
 }
 
 // Whether two points are neighbors for good, and the line between them is near the sample.
@@ -36,7 +41,7 @@ spec fn Stretch.is_spanned(
   sample: Point,
 ) -> Bool {
   @settled_from() <= from.time
-    and is_stored(points, signal.id, from)
+    and @stores(points, signal.id, from)
     and @keeps(points, signal.id, to)
     and is_vacant(points, signal.id, from.time, to.time - 1)
     and is_between(signal.kind_at(sample.time), from, to, sample)
@@ -51,8 +56,8 @@ spec fn Stretch.starts_with(self, back_door: BackDoor, points: Points, signal: T
     and is_vacant(points, signal.id, @first.time, back_door.hinge().time - 1)
 }
 
-// Whether the stretch's first point is stored, and its compressor goes on from the last that is. A
-// stretch that isn't good has no points.
+// Whether the stretch's compressor goes on from its last stored point, and its ends have no rows,
+// though an older build may have left one for the first. A stretch that isn't good has no points.
 pub spec fn Stretch.fits(self, points: Points, signal: Tuned) -> Bool {
   (id, kind) = (signal.id, signal.kind_at(@last.time))
   if @first.number > @last.number { return false }
@@ -61,12 +66,16 @@ pub spec fn Stretch.fits(self, points: Points, signal: Tuned) -> Bool {
   if points.row((id, @last.time)) is not none { return false }
   if @first == @last { return compressor is :needed(_) }
 
-  @first.point() is some(first) and is_stored(points, id, first) and match compressor {
+  if points.row((id, @first.time)) is some(value) and @first.reading != :good(value) {
+    return false
+  }
+
+  @first.time < @last.time and match compressor {
     :needed(_) => true
-    :repeat(tip) => kind is :switch and is_held(points, id, @first.time, tip)
+    :repeat(tip) => kind is :switch and @holds(points, id, tip)
     :swinging(door) => kind == :analog(door.tolerance)
       and @first.time <= door.hinge.time
-      and is_stored(points, id, door.hinge)
+      and @stores(points, id, door.hinge)
       and is_vacant(points, id, door.hinge.time, @last.time)
       and door.protects(door.tip)
   }
@@ -78,8 +87,8 @@ pub spec fn Stretch.redraws(self, points: Points, signal: Tuned, sample: Point) 
   if sample == compressor.tip() { return true }
 
   @first.time <= sample.time < @last.time and match signal.kind_at(sample.time) {
-    :switch => is_held(points, signal.id, @first.time, sample)
-    :analog(tolerance) => is_stored(points, signal.id, sample)
+    :switch => @holds(points, signal.id, sample)
+    :analog(tolerance) => @stores(points, signal.id, sample)
       or (compressor is :swinging(door) and door.tolerance == tolerance and door.protects(sample))
       or (@back_door is some(back_door)
         and back_door.tolerance() == tolerance
@@ -170,12 +179,15 @@ pub spec fn Joint.keeps_both_ends(self, earlier: Stretch, later: Stretch) -> Boo
     and @stretch.compressor == later.compressor
 }
 
-// Whether `after` is `before` with the joint's `keep` added and its `drop` removed.
-pub spec fn Joint.turns(self, before: Points, after: Points, id: Size) -> Bool {
+// Whether `after` is `before` with rows for the joint's `keep` and the later stretch's first point,
+// except for one that's dropped, or is an end of the joined stretch.
+pub spec fn Joint.turns(self, later: Stretch, before: Points, after: Points, id: Size) -> Bool {
   every time: Time {
     if @drop == time {
       after.row((id, time)) is none
-    } else if @keep is some(point) and point.time == time {
+    } else if later.first.time == time {
+      after.row((id, time)) == later.stored_at(before, id, time)
+    } else if @keep is some(point) and point.time == time and @stretch.first.time < time {
       after.row((id, time)) == point.value
     } else {
       after.row((id, time)) == before.row((id, time))

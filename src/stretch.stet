@@ -35,8 +35,8 @@ pub fn Stretch.new(sample: Sample) -> Stretch {
   }
 }
 
-// Two stretches made into one, and what that does to the kept points. Those don't include a
-// stretch's last sample, which the stretch itself holds.
+// Two stretches made into one, and which points at the seam that keeps or drops. The earlier one's
+// last sample is only kept if it's `keep`, and the later one's first stays unless it's `drop`.
 pub data Joint { stretch: Stretch, keep: Point? = none, drop: Time? = none }
 
 // Which way a line is growing: `:backward` if the later of two stretches was there first.

@@ -25,7 +25,7 @@ pub spec fn Repair.is_proper(self) -> Bool {
       or (kind == @signal.kind_at(@later.first.time)
         and (@joint.carries_on(@earlier, @later, kind)
           or @joint.reaches_back(@earlier, @later, kind))))
-    and @joint.turns(@before, @after, @signal.id)
+    and @joint.turns(@later, @before, @after, @signal.id)
 }
 
 proof fn joined_fits(repair: Repair) {
@@ -60,7 +60,7 @@ proof fn joined_redraws_earlier(repair: Repair, sample: Point) {
         joint.stretch.is_spanned(after, signal, door.hinge, tip, sample)
       }
     } else if later.first != later.last {
-      // The door swung to the seam, which the later stretch had stored already.
+      // The door swung to the seam, which is stored now that the later stretch has joined.
       prove joint.stretch.is_spanned(after, signal, door.hinge, seam, sample)
     }
   }
@@ -159,8 +159,8 @@ pub proof fn neighbors_redraw(
 ) {
   require stretch.fits(points, signal), stretch.redraws(points, signal, sample)
   require from.time <= sample.time < to.time <= stretch.last.time
-  require is_stored(points, signal.id, from)
-  require is_stored(points, signal.id, to) or stretch.last.point() == to
+  require stretch.first.time <= from.time, stretch.stores(points, signal.id, from)
+  require stretch.stores(points, signal.id, to) or stretch.last.point() == to
   require is_vacant(points, signal.id, from.time, to.time - 1)
   claim sample == from or is_between(signal.kind_at(sample.time), from, to, sample)
 
