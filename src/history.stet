@@ -6,6 +6,7 @@ import ./compressor { redrawn_within_tolerance }
 import ./samples { Outcome, Reading, Sample }
 import ./segment { Point }
 import ./signals { Change, Signal }
+import ./signposts { Signposts }
 import ./stretch {
   Growth, Repair, Stretch, is_implied, neighbors_redraw, repair_loses_nothing,
   stretch_is_undisturbed, stretch_outlasts_retuning,
@@ -24,6 +25,7 @@ pub type History {
   points: store.Table<Key, Value, store.OnDisk> = store.Table(),
   // For each signal, the start of the stretch that a sample last fell in. It's only for speed.
   bookmarks: store.Table<Size, Time> = store.Table(),
+  pub readonly signposts: Signposts = Signposts(),
   pub readonly tolerances: Tolerances = Tolerances(),
 }
 
@@ -107,7 +109,8 @@ pub fn History.add(edit self, signal: Signal, sample: Sample) -> Outcome {
 
   span = @tolerances.turn_to(signal, sample.time)
   proof if was_sound { span_is_followed(@tuned(signal), span) }
-  earlier = @stretch_through(signal, sample.time)
+  leg = @signposts.turn_to(signal, sample.time)
+  earlier = @stretch_through(signal, sample.time, leg)
   if earlier is some(around) and sample.time <= around.last.time {
     @bookmark(signal, around)
     return if @accounts_for(signal, span, around, sample) { :repeated } else { :conflicting }
@@ -148,6 +151,8 @@ pub fn History.add(edit self, signal: Signal, sample: Sample) -> Outcome {
 
   if later is some(neighbor) and @join(signal, span, stretch, neighbor, :backward) is some(joined) {
     @stretches.remove((signal.id, neighbor.first.time))
+    covered = Period { from: joined.first.time, to: joined.last.time }
+    @signposts.update(signal, leg, covered, joined.scars, [stretch.scars, neighbor.scars])
     stretch = joined
   }
 
@@ -280,8 +285,8 @@ pub fn History.has_samples(self, signal: Signal) -> Bool {
   @stretch_through(signal, units.max_time) is not none
 }
 
-// What the redrawn curve shows at a time, or none in a gap.
-pub fn History.reading_at(self, signal: Signal, time: Time) -> Reading? {
+// What the redrawn curve shows at a time, or none in a gap. `leg` is as in `stretch_through`.
+pub fn History.reading_at(self, signal: Signal, time: Time, leg: Period? = none) -> Reading? {
   claim if @is_sound(signal) { (result is not none) == @covers(signal, time) }
 
   // **Tolerance.** The curve is close enough to each recorded sample, and has its quality.
@@ -293,7 +298,7 @@ pub fn History.reading_at(self, signal: Signal, time: Time) -> Reading? {
     }
   }
 
-  stretch = try @stretch_through(signal, time)
+  stretch = try @stretch_through(signal, time, leg)
   if time > stretch.last.time { return none }
   @reading_in(signal, stretch, time)
 }
@@ -387,9 +392,10 @@ pub fn History.bookmarked(self, signal: Signal) -> Stretch? {
   @stretches.get((signal.id, try @bookmarks.get(signal.id)))
 }
 
-// The latest stretch that doesn't start after `time`.
-pub fn History.stretch_through(self, signal: Signal, time: Time) -> Stretch? {
-  // The bookmark never changes the answer.
+// The latest stretch that doesn't start after `time`. If the caller has the time's leg, from
+// `signposts`, that spares a search.
+pub fn History.stretch_through(self, signal: Signal, time: Time, leg: Period? = none) -> Stretch? {
+  // No bookmark, signpost or leg ever changes the answer.
   claim if @is_orderly() {
     match result {
       some(found) => @has(signal, found)
@@ -399,12 +405,12 @@ pub fn History.stretch_through(self, signal: Signal, time: Time) -> Stretch? {
     }
   }
 
-  // Each gap that was closed leaves a removed row inside its stretch, which a walk has to step over
-  // until the store's files are merged. So don't walk through the bookmarked stretch.
-  if @bookmarks.get(signal.id) is some(start) and start <= time {
-    bookmarked = @stretches.get((signal.id, start)) else panic("`add` keeps the bookmark current")
-    if time <= bookmarked.last.time { return bookmarked }
-    return timeline.last(@stretches, signal.id, bookmarked.last.time + 1, time)?.1 else bookmarked
+  // Of the leg's stretches, only the first may have many scars, so don't walk into that.
+  var start = (leg else @signposts.leg_at(signal, time)).from
+  if @bookmarks.get(signal.id) is some(bookmark) and start < bookmark <= time { start = bookmark }
+  if start <= time and @stretches.get((signal.id, start)) is some(known) {
+    if time <= known.last.time { return known }
+    return timeline.last(@stretches, signal.id, known.last.time + 1, time)?.1 else known
   }
 
   timeline.last(@stretches, signal.id, 0, time)?.1

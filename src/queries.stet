@@ -88,10 +88,12 @@ fn list_curve(
   step: Interval,
   take page: Page,
 ) -> Text {
+  var leg = history.signposts.leg_at(signal, period.from)
   for steps in 0..=(period.to - period.from) / step {
     time = period.from + steps * step
     if page.is_full() { return page.reply(format(time)) }
-    shown = match history.reading_at(signal, time) {
+    if time > leg.to { leg = history.signposts.leg_at(signal, time) }
+    shown = match history.reading_at(signal, time, leg) {
       some(:good(value)) => format(value)
       some(:uncertain) => "uncertain"
       some(:bad) => "bad"

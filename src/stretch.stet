@@ -10,6 +10,7 @@ import ./door { Door, protected_is_near }
 import ./samples { Sample, gap_between }
 import ./segment { Point, is_near }
 import ./signals { Definition, Kind }
+import ./signposts { Scars }
 import ./timeline { Timeline, is_vacant }
 import ./tolerances { Span, Tuned }
 import ./units { Time, Value }
@@ -22,6 +23,7 @@ pub type Stretch {
   // It's there if an analog line has grown back to `first`, and may grow further. Its hinge is kept
   // for good, so it never swings the same piece of the line as the compressor.
   back_door: BackDoor? = none,
+  pub readonly scars: Scars = Scars {},
 } where first.time <= last.time and compressor?.tip() == last.point()
   claim @first.boot == @last.boot and @first.quality() == @last.quality()
 
@@ -90,7 +92,9 @@ pub fn Stretch.join(
   if gap_between(@last, later.first, definition.max_silence) is not none { return none }
   if @last.quality() != later.first.quality() { return none }
 
-  stretch = Stretch { ..later, first: @first, back_door: @back_door }
+  // A later stretch that was there first has a row, which will be removed.
+  scars = if growth is :backward { @scars.join(later.scars, later.first.time) } else { @scars }
+  stretch = Stretch { ..later, first: @first, back_door: @back_door, scars }
   seam = later.first.point() else return Joint { stretch }
   var compressor = @compressor else panic("both stretches are good")
 

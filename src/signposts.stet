@@ -1,0 +1,98 @@
+// Leads a search past the rows that were removed from a History's `stretches`.
+//
+// Each time that a stretch is joined to an earlier sample, its row is removed. That leaves a "scar"
+// inside the joined stretch, which a walk has to step over until the store's files are merged. So
+// a stretch with many scars gets a signpost, which says where it starts. Signposts are only for
+// speed, and no answer depends on them.
+import server/store
+import ./signals { Signal }
+import ./timeline { Timeline }
+import ./units { Period, Time }
+
+// Stepping over this many scars takes about as long as looking for a signpost.
+pub const many_scars = 32
+
+// How many scars a stretch has and, if that's many, the time that its signpost stands at.
+pub data Scars { count: Size = 0, signpost: Time? = none }
+
+// The scars of two stretches, and the one that's left at `seam` when they're joined.
+pub fn Scars.join(self, later: Scars, seam: Time) -> Scars {
+  count = @count + later.count + 1
+  larger = if later.count > @count { later } else { self }
+  Scars { count, signpost: if count < many_scars { none } else { larger.signpost else seam } }
+}
+
+// No signpost is removed or moved, since that would leave a scar too. When two meet in one stretch,
+// the one with fewer scars points to the other. So the scars at least double with each step.
+type Sign =
+  | covers(Period)  // the stretch, as it was when it got its latest scar
+  | see(Time)
+
+pub type Signposts {
+  signs: Timeline<Sign> = store.Table(),
+  // For each signal that has a signpost, a leg in which its next sample is likely to fall.
+  bookmarks: store.Table<Size, Period> = store.Table(),
+}
+
+pub Signposts is store.Tables
+
+pub fn Signposts.new() -> Signposts { Signposts {} }
+
+// A "leg" that has the time. That's a period which begins where a stretch with a signpost does, or
+// else at time 0, and in which no other such stretch begins.
+pub fn Signposts.leg_at(self, signal: Signal, time: Time) -> Period {
+  bookmarked = @bookmarks.get(signal.id) else return Period { from: 0, to: units.max_time }
+  if bookmarked.from <= time <= bookmarked.to { bookmarked } else { @search(signal, time) }
+}
+
+// Like `leg_at`, but this moves the bookmark there.
+pub fn Signposts.turn_to(edit self, signal: Signal, time: Time) -> Period {
+  leg = @leg_at(signal, time)
+  if @bookmarks.get(signal.id) is some(bookmarked) and bookmarked != leg {
+    @bookmarks.put(signal.id, leg)
+  }
+
+  leg
+}
+
+// Notes that a sample in `leg` has joined two stretches, with the scars `parts`, into one that
+// covers a period.
+pub fn Signposts.update(
+  edit self,
+  signal: Signal,
+  leg: Period,
+  covered: Period,
+  scars: Scars,
+  parts: [Scars],
+) {
+  signpost = scars.signpost else return
+  @signs.put((signal.id, signpost), :covers(covered))
+  for part in parts {
+    if part.signpost is some(other) and other != signpost {
+      @signs.put((signal.id, other), :see(signpost))
+    }
+  }
+
+  end = if leg.from < covered.from { covered.from - 1 } else { leg.to }
+  @bookmarks.put(signal.id, Period { from: leg.from, to: end })
+}
+
+fn Signposts.search(self, signal: Signal, time: Time) -> Period {
+  var end = units.max_time
+  if timeline.first(@signs, signal.id, time, units.max_time) is some((_, sign)) {
+    next = @follow(signal, sign)
+    if next.from <= time { return next }
+    end = next.from - 1
+  }
+
+  (_, sign) = timeline.last(@signs, signal.id, 0, time) else return Period { from: 0, to: end }
+  Period { from: @follow(signal, sign).from, to: end }
+}
+
+fn Signposts.follow(self, signal: Signal, sign: Sign) -> Period {
+  match sign {
+    :covers(period) => period
+    :see(other) =>
+      @follow(signal, @signs.get((signal.id, other)) else panic("no signpost is removed"))
+  }
+}
