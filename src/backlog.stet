@@ -19,9 +19,8 @@ pub fn arrange(history: History, signal: Signal, edit lines: [Line]) {
 
   var start = 0
   while lines.size - start > 1
-      and history.stretch_after(signal, lines[start].sample.time) is some(later) {
+      and history.stretches_around(signal, lines[start].sample.time) is (earlier, some(later)) {
     end = start + lines[start..].partition_point(line => line.sample.time < later.first.time)
-    earlier = history.stretch_through(signal, lines[start].sample.time)
     if is_backlog(earlier?.last, lines[start..end], later.first) {
       lines[start..end].sort_by(line => -line.sample.time)
     }

@@ -365,9 +365,13 @@ pub fn History.visit_points(self, signal: Signal, period: Period, visit: fn(Poin
 // two stretches, that includes the one beyond it.
 pub fn History.visit_stretches(self, signal: Signal, period: Period, visit: fn(Stretch) -> Visit) {
   start = @stretch_through(signal, period.from)?.first.time else period.from
-  for row in @stretches.all().under(signal.id).from((signal.id, start)) {
+  var rows = @stretches.all().under(signal.id).from((signal.id, start))
+  while rows.next() is some(row) {
     stretch = row.value()
     if visit(stretch) is :stop or stretch.last.time >= period.to { return }
+    if stretch.scars.count >= signposts.many_scars {
+      rows = @stretches.all().under(signal.id).after((signal.id, stretch.last.time))
+    }
   }
 }
 
@@ -416,8 +420,14 @@ pub fn History.stretch_through(self, signal: Signal, time: Time, leg: Period? = 
   timeline.last(@stretches, signal.id, 0, time)?.1
 }
 
-// The earliest stretch that starts after `time`.
-pub fn History.stretch_after(self, signal: Signal, time: Time) -> Stretch? {
+// The latest stretch that doesn't start after `time`, and the earliest that does.
+pub fn History.stretches_around(self, signal: Signal, time: Time) -> (Stretch?, Stretch?) {
+  earlier = @stretch_through(signal, time)
+  (earlier, @stretch_after(signal, earlier?.last.time else time))
+}
+
+// The earliest stretch that starts after `time`. From inside a stretch, this walks over its scars.
+fn History.stretch_after(self, signal: Signal, time: Time) -> Stretch? {
   claim if @is_orderly() {
     match result {
       some(found) => @has(signal, found)

@@ -29,6 +29,19 @@ fn covered_periods(history: History, signal: Signal) -> List<Period> {
   periods
 }
 
+test "a walk that skips a stretch's scars misses no stretch" (seed: u32) {
+  signal = signal_of(:switch)
+  var rng = random.new(seed), history = History()
+  numbers = arrivals(edit rng)
+  for number in numbers {
+    _ = history.add(signal, Sample { boot: 1, number, time: number, reading: :good(1) })
+  }
+
+  periods = covered_periods(history, signal)
+  expect periods.flat_map(it => List.filled_by(it.to - it.from + 1, i => Size(it.from + i)))
+    == numbers.sorted()
+}
+
 // A History in memory has no removed rows, so this notes for itself where each would be.
 test "a leg never leads a search into a stretch that has many removed rows" (seed: u32) {
   signal = signal_of(:switch)
