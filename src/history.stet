@@ -223,7 +223,8 @@ fn History.accounts_for(
   if sample.boot != stretch.first.boot { return false }
   if sample.number < stretch.first.number or sample.number > stretch.last.number { return false }
 
-  match (@reading_in(signal, stretch, sample.time), sample.reading) {
+  var trail = Trail()
+  match (@reading_in(signal, stretch, sample.time, edit trail), sample.reading) {
     (:good(drawn), :good(value)) => (drawn - value).abs() <= span.change.tolerance
     (recorded, reading) => recorded == reading
   }
@@ -285,8 +286,24 @@ pub fn History.has_samples(self, signal: Signal) -> Bool {
   @stretch_through(signal, units.max_time) is not none
 }
 
-// What the redrawn curve shows at a time, or none in a gap. `leg` is as in `stretch_through`.
-pub fn History.reading_at(self, signal: Signal, time: Time, leg: Period? = none) -> Reading? {
+// Where a signal's curve was last read, which makes it quicker to read nearby. It never changes an
+// answer.
+pub type Trail {
+  leg: Period? = none,
+  line: Period = Period { from: 0, to: units.max_time },  // from one kept point to the next
+}
+
+pub fn Trail.new() -> Trail { Trail {} }
+
+// How far back and ahead the kept points on either side of a time are likely to be.
+fn Trail.guess(self, time: Time) -> (Int, Int) {
+  if @line.from <= time < @line.to { return (@line.from, @line.to) }
+  reach = 2 * (@line.to - @line.from)
+  (time - reach, time + reach)
+}
+
+// What the redrawn curve shows at a time, or none in a gap.
+pub fn History.reading_at(self, signal: Signal, time: Time, edit trail: Trail) -> Reading? {
   claim if @is_sound(signal) { (result is not none) == @covers(signal, time) }
 
   // **Tolerance.** The curve is close enough to each recorded sample, and has its quality.
@@ -298,12 +315,22 @@ pub fn History.reading_at(self, signal: Signal, time: Time, leg: Period? = none)
     }
   }
 
-  stretch = try @stretch_through(signal, time, leg)
+  if not (trail.leg is some(leg) and leg.from <= time <= leg.to) {
+    trail.leg = @signposts.leg_at(signal, time)
+  }
+
+  stretch = try @stretch_through(signal, time, trail.leg)
   if time > stretch.last.time { return none }
-  @reading_in(signal, stretch, time)
+  @reading_in(signal, stretch, time, edit trail)
 }
 
-fn History.reading_in(self, signal: Signal, stretch: Stretch, time: Time) -> Reading {
+fn History.reading_in(
+  self,
+  signal: Signal,
+  stretch: Stretch,
+  time: Time,
+  edit trail: Trail,
+) -> Reading {
   require stretch.first.time <= time <= stretch.last.time
   claim if stretch.fits(@points, @tuned(signal)) {
     every sample: Sample {
@@ -314,8 +341,10 @@ fn History.reading_in(self, signal: Signal, stretch: Stretch, time: Time) -> Rea
   }
 
   end = stretch.last.point() else return stretch.last.reading
-  from = @point_through(signal, stretch, time)
-  to = @point_after(signal, stretch, time) else end
+  (back, ahead) = trail.guess(time)
+  from = @point_through(signal, stretch, time, back)
+  to = @point_after(signal, stretch, time, ahead) else end
+  trail.line = Period { from: from.time, to: to.time }
   drawn = signal.definition.kind.redraw(from, to, time)
   prove every sample: Point {
     if stretch.fits(@points, @tuned(signal))
@@ -376,9 +405,16 @@ pub fn History.visit_stretches(self, signal: Signal, period: Period, visit: fn(S
 }
 
 // The good stretch's latest row in `points` that isn't after `time`, or else its first point.
-fn History.point_through(self, signal: Signal, stretch: Stretch, time: Time) -> Point {
+fn History.point_through(
+  self,
+  signal: Signal,
+  stretch: Stretch,
+  time: Time,
+  guess: Int = 0,
+) -> Point {
   if stretch.first.time < time
-      and timeline.last(@points, signal.id, stretch.first.time, time) is some((at, value)) {
+      and timeline.last_near(@points, signal.id, stretch.first.time, time, guess)
+        is some((at, value)) {
     return Point { time: at, value }
   }
 
@@ -386,8 +422,8 @@ fn History.point_through(self, signal: Signal, stretch: Stretch, time: Time) -> 
 }
 
 // The stretch's earliest row in `points` that's after `time`.
-fn History.point_after(self, signal: Signal, stretch: Stretch, time: Time) -> Point? {
-  (at, value) = try timeline.first(@points, signal.id, time, stretch.last.time)
+fn History.point_after(self, signal: Signal, stretch: Stretch, time: Time, guess: Int) -> Point? {
+  (at, value) = try timeline.first_near(@points, signal.id, time, stretch.last.time, guess)
   Point { time: at, value }
 }
 

@@ -9,11 +9,26 @@ fn sample(number: Number, reading: Reading) -> Sample {
   Sample { boot: 1, number, time: number * 2, reading }
 }
 
+fn History.read_afresh(self, signal: Signal, time: Time) -> Reading? {
+  var trail = Trail()
+  @reading_at(signal, time, edit trail)
+}
+
+test "a trail changes no reading, wherever it last led" (seed: u32) {
+  run = plant.run(seed, each(Kind.analog(4), Kind.switch))
+  var rng = random.new(seed), trail = Trail()
+  for _ in 0..50 {
+    time = rng.below(run.end)
+    expect run.history.reading_at(run.signal, time, edit trail)
+      == run.history.read_afresh(run.signal, time)
+  }
+}
+
 test "every sample is redrawn within its tolerance, in any order of arrival" (seed: u32) {
   (kind, tolerance) = each((Kind.analog(0), 0), (Kind.analog(4), 4), (Kind.switch, 0))
   run = plant.run(seed, kind)
   for received in run.received {
-    drawn = run.history.reading_at(run.signal, received.time)
+    drawn = run.history.read_afresh(run.signal, received.time)
     match received.reading {
       :good(value) => expect drawn is some(:good(near)) and (near - value).abs() <= tolerance
       else => expect drawn == received.reading
@@ -25,7 +40,7 @@ test "a line is drawn between good neighbors, and nowhere else" (seed: u32) {
   run = plant.run(seed, each(Kind.analog(4), Kind.switch))
   for time in 0..=run.end {
     if run.received.any(received => received.time == time) { continue }
-    is_drawn = run.history.reading_at(run.signal, time) is some(:good(_))
+    is_drawn = run.history.read_afresh(run.signal, time) is some(:good(_))
     expect is_drawn == run.has_line(time, time)
   }
 }
@@ -33,7 +48,7 @@ test "a line is drawn between good neighbors, and nowhere else" (seed: u32) {
 test "a switch holds its value until the very time of its next change" (seed: u32) {
   run = plant.run(seed, :switch)
   for time in 0..=run.end {
-    drawn = run.history.reading_at(run.signal, time) else continue
+    drawn = run.history.read_afresh(run.signal, time) else continue
     expect run.received.last_where(received => received.time <= time)?.reading == drawn
   }
 }
@@ -57,7 +72,7 @@ test "a sample that contradicts the history is refused, and changes nothing" {
     Sample { ..sample(9, :bad), time: 16 },
   )
   expect history.add(signal, stranger) == :conflicting
-  expect history.reading_at(signal, 6) == :good(10) and history.reading_at(signal, 14) == :bad
+  expect history.read_afresh(signal, 6) == :good(10) and history.read_afresh(signal, 14) == :bad
 }
 
 test "one sample from the far future doesn't shut out the present" {
@@ -68,7 +83,7 @@ test "one sample from the far future doesn't shut out the present" {
     expect history.add(signal, sample(number, :good(7))) == :added
   }
 
-  expect history.reading_at(signal, 5) == :good(7) and history.reading_at(signal, 7) is none
+  expect history.read_afresh(signal, 5) == :good(7) and history.read_afresh(signal, 7) is none
 }
 
 test "a switch keeps the same points in any order of arrival" (seed: u32) {
@@ -183,7 +198,7 @@ fn expect_events_as_modeled(take history: History, kind: Kind, events: [Event]) 
   }
 
   for time in 0..end + 2 {
-    expect history.reading_at(signal, time) == expected.reading_at(time)
+    expect history.read_afresh(signal, time) == expected.reading_at(time)
   }
 }
 
@@ -319,7 +334,7 @@ test "a history that an older build began goes on as the model says" (seed: u32)
     :sample(arrival) = event else continue
     expect history.add(signal, arrival) == expected.add(arrival)
     expect kept_points(history, signal) == expected.lines().flat_map(line => line)
-    expect history.reading_at(signal, arrival.time + 1) == expected.reading_at(arrival.time + 1)
+    expect history.read_afresh(signal, arrival.time + 1) == expected.reading_at(arrival.time + 1)
   }
 }
 
@@ -342,7 +357,7 @@ test "each sample stays within the tolerance that it arrived under, which never 
 
   for (point, change) in promised {
     expect history.tolerances.span_at(signal, point.time).change == change
-    expect history.reading_at(signal, point.time) is some(:good(drawn))
+    expect history.read_afresh(signal, point.time) is some(:good(drawn))
       and (drawn - point.value).abs() <= change.tolerance
   }
 }
@@ -356,5 +371,5 @@ test "a change keeps the samples on either side, even if it leaves the tolerance
   }
 
   expect kept_points(history, signal).map(point => point.time / 2) == [1, 3, 4, 6]
-  expect history.reading_at(signal, 7) == :good(0)
+  expect history.read_afresh(signal, 7) == :good(0)
 }

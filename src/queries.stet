@@ -1,6 +1,6 @@
 // Answers engineers' questions from one version of the State.
 import ./average { Average }
-import ./history { History }
+import ./history { History, Trail }
 import ./rejection { Rejection }
 import ./requests { Query }
 import ./samples { Gap, Sample, gap_between }
@@ -88,12 +88,11 @@ fn list_curve(
   step: Interval,
   take page: Page,
 ) -> Text {
-  var leg = history.signposts.leg_at(signal, period.from)
+  var trail = Trail()
   for steps in 0..=(period.to - period.from) / step {
     time = period.from + steps * step
     if page.is_full() { return page.reply(format(time)) }
-    if time > leg.to { leg = history.signposts.leg_at(signal, time) }
-    shown = match history.reading_at(signal, time, leg) {
+    shown = match history.reading_at(signal, time, edit trail) {
       some(:good(value)) => format(value)
       some(:uncertain) => "uncertain"
       some(:bad) => "bad"

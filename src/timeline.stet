@@ -64,3 +64,40 @@ pub fn last<V: store.DiskRow + Plain>(
   prove identical(rows.row(key), some(row))
   (key.1, row)
 }
+
+// A walk reads a page of rows however few it needs, unless its range ends sooner. So these two are
+// like `first` and `last`, but quicker if the row is no further off than `guess`.
+
+pub fn first_near<V: store.DiskRow + Plain>(
+  rows: Timeline<V>,
+  id: Size,
+  after: Time,
+  through: Time,
+  guess: Int,
+) -> (Time, V)? {
+  claim if result is some((time, row)) {
+    identical(rows.row((id, time)), some(row)) and after < time <= through
+  }
+
+  claim is_vacant(rows, id, after, if result is some((time, _)) { time - 1 } else { through })
+
+  if not (after < guess < through) { return first(rows, id, after, through) }
+  first(rows, id, after, guess) else first(rows, id, guess, through)
+}
+
+pub fn last_near<V: store.DiskRow + Plain>(
+  rows: Timeline<V>,
+  id: Size,
+  from: Time,
+  through: Time,
+  guess: Int,
+) -> (Time, V)? {
+  claim if result is some((time, row)) {
+    identical(rows.row((id, time)), some(row)) and from <= time <= through
+  }
+
+  claim is_vacant(rows, id, if result is some((time, _)) { time } else { from - 1 }, through)
+
+  if not (from < guess <= through) { return last(rows, id, from, through) }
+  last(rows, id, guess, through) else last(rows, id, from, guess - 1)
+}
