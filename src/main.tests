@@ -1,8 +1,14 @@
 // These tests run the real main on a simulated network, disk and clock.
+import sim
 import tasks
 import server/scenarios {
   checkpoint, power_loss, send_sigterm, set_disk_fault, start, udp_connect_to, wait, write_bytes,
 }
+import server/store
+import ./queries
+import ./requests
+import ./samples { Sample }
+import ./signals { Definition }
 
 with scenarios
 
@@ -472,6 +478,24 @@ test "whatever fails, a change that was answered OK is kept, and any other can b
   })
 }
 
+// The store ends the task of a change whose rows can't be read, so its client gets no reply.
+test "a change that's cut short by a failed read can be sent again" {
+  sim.allow_panics(1)
+  with_server(() => {
+    expect ask("DEFINE oil analog 0.5 60", "before") == "OK"
+    wait(24h)  // By then the store has moved its rows to files.
+    reply = simulate(
+      replay: "error(Disk.read_at_yielding, 1, failed(other)), "
+        + "error(Disk.read_at_yielding, 2, failed(other))",
+      () => ask("RETUNE oil 45 2", "first"),
+    )
+
+    expect reply == ""
+    expect ask("TOLERANCES oil 0 99") == "OK 1\n0 0.5"
+    expect ask("RETUNE oil 45 2") == "OK"
+  })
+}
+
 test "when changes race with samples, those that are answered OK are the ones that apply" {
   with_server(() => {
     expect ask("DEFINE oil analog 0.5 60") == "OK"
@@ -624,4 +648,23 @@ test "when UNDEFINEs race with a first sample, just one wins, and an added sampl
       "OK 1\n10 1 start",
     ) | (["ACK 1 u", "ERR undefined", "OK"], "ERR undefined")
   })
+}
+
+// ## Late samples
+
+test "the first start on an older build's data marks it as upgraded, and loses nothing" {
+  with saved_state.Store = saved_state_disk.open_in(database, "older") {
+    database.change(rules.no_caller(), (older, _) => {
+      older.define("pump", Definition { kind: :switch, max_silence: 60 })
+      for number in [1, 3, 2] {
+        _ = older.add("pump", Sample { boot: 1, number, time: number, reading: :good(1) })
+      }
+    })
+
+    upgrade()
+    expect database.state().is_upgraded
+    :query(query) = requests.parse("POINTS pump 0 1") else panic("it's a query")
+    expect store.read_state(database.state(), upgraded => queries.answer(upgraded, query))
+      == "OK 2\n0.000001 0.000001 start\n0.000003 0.000001 joined"
+  }
 }

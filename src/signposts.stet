@@ -89,10 +89,12 @@ fn Signposts.search(self, signal: Signal, time: Time) -> Period {
   Period { from: @follow(signal, sign).from, to: end }
 }
 
-fn Signposts.follow(self, signal: Signal, sign: Sign) -> Period {
-  match sign {
-    :covers(period) => period
-    :see(other) =>
-      @follow(signal, @signs.get((signal.id, other)) else panic("no signpost is removed"))
+fn Signposts.follow(self, signal: Signal, first: Sign) -> Period {
+  var sign = first
+  loop {
+    match sign {
+      :covers(period) => return period
+      :see(other) => sign = @signs.get((signal.id, other)) else panic("no signpost is removed")
+    }
   }
 }

@@ -13,6 +13,9 @@ pub type State {
   pub readonly history: History = History(),
   // How many definitions have been taken back. Their ids are never given again.
   retired_count: Size = 0,
+  // Whether a build that has signposts has started on this data. Older builds would misread its
+  // lines, whose first points have no rows, and this field makes them refuse it.
+  pub is_upgraded: Bool = false,
 }
 
 pub State is store.Tables
