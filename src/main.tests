@@ -668,3 +668,35 @@ test "the first start on an older build's data marks it as upgraded, and loses n
       == "OK 2\n0.000001 0.000001 start\n0.000003 0.000001 joined"
   }
 }
+
+test "gaps that close on either side of a restart leave one line" {
+  with_server(() => {
+    expect ask("DEFINE p analog 0.5 60", "before") == "OK"
+    for n in [1, 3, 2, 9, 8, 5, 7] { expect send(["p {n} 180000000{n} 1 good"]) == "ACK 1 a" }
+    shown = ["1", "1", "1", "gap", "1", "gap", "1", "1", "1"]
+    expect ask("CURVE p 1800000001 1800000009 1", "before")
+      == "OK 9\n{List.filled_by(9, i => "180000000{i + 1} {shown[i]}").join("\n")}"
+
+    power_loss()
+    start([])
+    for n in [6, 4] { expect send(["p {n} 180000000{n} 1 good"]) == "ACK 1 a" }
+    expect ask("GAPS p 1800000001 1800000009") == "OK 0"
+    expect ask("AVERAGE p 1800000001 1800000009") == "OK 1 8"
+    expect send(["p 2 1800000002 1 good"]) == "ACK 1 r"
+  })
+}
+
+test "extra zeros are allowed, and only a number that would have to be rounded is refused" {
+  with_server(() => {
+    expect ask("DEFINE z analog 0.5000000 60") == "OK"
+    lines = [
+      "z 1 10 1.5000000 good",
+      "z 2 20.0000000 1 good",
+      "z 3 30 1.5000001 good",
+      "z 3 30.0000001 1 good",
+    ]
+    expect send(lines) == "ACK 1 aamm"
+    expect ask("POINTS z 0 99") == "OK 2\n10 1.5 start\n20 1 joined"
+    expect ask("POINTS z 0 99.0000001") == "ERR arguments"
+  })
+}
