@@ -6,7 +6,7 @@ import ./compressor { redrawn_within_tolerance }
 import ./samples { Outcome, Reading, Sample }
 import ./segment { Point }
 import ./signals { Change, Signal }
-import ./signposts { Signposts }
+import ./signposts { Leg, Signposts }
 import ./stretch {
   Growth, Repair, Stretch, is_implied, neighbors_redraw, repair_loses_nothing,
   stretch_is_undisturbed, stretch_outlasts_retuning,
@@ -289,7 +289,7 @@ pub fn History.has_samples(self, signal: Signal) -> Bool {
 // Where a signal's curve was last read, which makes it quicker to read nearby. It never changes an
 // answer.
 pub type Trail {
-  leg: Period? = none,
+  leg: Leg? = none,
   line: Period = Period { from: 0, to: units.max_time },  // from one kept point to the next
 }
 
@@ -315,10 +315,7 @@ pub fn History.reading_at(self, signal: Signal, time: Time, edit trail: Trail) -
     }
   }
 
-  if not (trail.leg is some(leg) and leg.from <= time <= leg.to) {
-    trail.leg = @signposts.leg_at(signal, time)
-  }
-
+  if trail.leg?.has(time) != true { trail.leg = @signposts.leg_at(signal, time) }
   stretch = try @stretch_through(signal, time, trail.leg)
   if time > stretch.last.time { return none }
   @reading_in(signal, stretch, time, edit trail)
@@ -434,7 +431,7 @@ pub fn History.bookmarked(self, signal: Signal) -> Stretch? {
 
 // The latest stretch that doesn't start after `time`. If the caller has the time's leg, from
 // `signposts`, that spares a search.
-pub fn History.stretch_through(self, signal: Signal, time: Time, leg: Period? = none) -> Stretch? {
+pub fn History.stretch_through(self, signal: Signal, time: Time, leg: Leg? = none) -> Stretch? {
   // No bookmark, signpost or leg ever changes the answer.
   claim if @is_orderly() {
     match result {
@@ -446,9 +443,12 @@ pub fn History.stretch_through(self, signal: Signal, time: Time, leg: Period? = 
   }
 
   // Of the leg's stretches, only the first may have many scars, so don't walk into that.
-  var start = (leg else @signposts.leg_at(signal, time)).from
-  if @bookmarks.get(signal.id) is some(bookmark) and start < bookmark <= time { start = bookmark }
-  if start <= time and @stretches.get((signal.id, start)) is some(known) {
+  var start = (leg else @signposts.leg_at(signal, time)).start
+  if @bookmarks.get(signal.id) is some(bookmark) and (start else 0) <= bookmark <= time {
+    start = bookmark
+  }
+
+  if start is some(from) and from <= time and @stretches.get((signal.id, from)) is some(known) {
     if time <= known.last.time { return known }
     return timeline.last(@stretches, signal.id, known.last.time + 1, time)?.1 else known
   }

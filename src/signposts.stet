@@ -28,25 +28,29 @@ type Sign =
   | covers(Period)  // the stretch, as it was when it got its latest scar
   | see(Time)
 
+// A period that begins where a stretch with a signpost does, or else before any such stretch, and
+// in which no other begins. It includes `end`.
+pub data Leg { start: Time?, end: Time }
+
+pub fn Leg.has(self, time: Time) -> Bool { (@start else 0) <= time <= @end }
+
 pub type Signposts {
   signs: Timeline<Sign> = store.Table(),
   // For each signal that has a signpost, a leg in which its next sample is likely to fall.
-  bookmarks: store.Table<Size, Period> = store.Table(),
+  bookmarks: store.Table<Size, Leg> = store.Table(),
 }
 
 pub Signposts is store.Tables
 
 pub fn Signposts.new() -> Signposts { Signposts {} }
 
-// A "leg" that has the time. That's a period which begins where a stretch with a signpost does, or
-// else at time 0, and in which no other such stretch begins.
-pub fn Signposts.leg_at(self, signal: Signal, time: Time) -> Period {
-  bookmarked = @bookmarks.get(signal.id) else return Period { from: 0, to: units.max_time }
-  if bookmarked.from <= time <= bookmarked.to { bookmarked } else { @search(signal, time) }
+pub fn Signposts.leg_at(self, signal: Signal, time: Time) -> Leg {
+  bookmarked = @bookmarks.get(signal.id) else return Leg { start: none, end: units.max_time }
+  if bookmarked.has(time) { bookmarked } else { @search(signal, time) }
 }
 
 // Like `leg_at`, but this moves the bookmark there.
-pub fn Signposts.turn_to(edit self, signal: Signal, time: Time) -> Period {
+pub fn Signposts.turn_to(edit self, signal: Signal, time: Time) -> Leg {
   leg = @leg_at(signal, time)
   if @bookmarks.get(signal.id) is some(bookmarked) and bookmarked != leg {
     @bookmarks.put(signal.id, leg)
@@ -60,7 +64,7 @@ pub fn Signposts.turn_to(edit self, signal: Signal, time: Time) -> Period {
 pub fn Signposts.update(
   edit self,
   signal: Signal,
-  leg: Period,
+  leg: Leg,
   covered: Period,
   scars: Scars,
   parts: [Scars],
@@ -73,20 +77,26 @@ pub fn Signposts.update(
     }
   }
 
-  end = if leg.from < covered.from { covered.from - 1 } else { leg.to }
-  @bookmarks.put(signal.id, Period { from: leg.from, to: end })
+  // The leg now ends before this stretch, unless they begin together.
+  rest = if leg.start != covered.from and Time.of(covered.from - 1) is some(end) {
+    Leg { ..leg, end }
+  } else {
+    Leg { ..leg, start: covered.from }
+  }
+
+  @bookmarks.put(signal.id, rest)
 }
 
-fn Signposts.search(self, signal: Signal, time: Time) -> Period {
+fn Signposts.search(self, signal: Signal, time: Time) -> Leg {
   var end = units.max_time
   if timeline.first(@signs, signal.id, time, units.max_time) is some((_, sign)) {
     next = @follow(signal, sign)
-    if next.from <= time { return next }
+    if next.from <= time { return Leg { start: next.from, end: next.to } }
     end = next.from - 1
   }
 
-  (_, sign) = timeline.last(@signs, signal.id, 0, time) else return Period { from: 0, to: end }
-  Period { from: @follow(signal, sign).from, to: end }
+  (_, sign) = timeline.last(@signs, signal.id, 0, time) else return Leg { start: none, end }
+  Leg { start: @follow(signal, sign).from, end }
 }
 
 fn Signposts.follow(self, signal: Signal, first: Sign) -> Period {

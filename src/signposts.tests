@@ -60,8 +60,8 @@ test "a leg never leads a search into a stretch that has many removed rows" (see
       .map(period => period.from)
     for time in [number, number + 1, rng.below(end), rng.below(end)] {
       leg = history.signposts.leg_at(signal, time)
-      expect leg.from == (starts.last_where(start => start <= time) else 0) and time <= leg.to
-      expect not starts.any(start => time < start <= leg.to)
+      expect leg.start == starts.last_where(start => start <= time) and time <= leg.end
+      expect not starts.any(start => time < start <= leg.end)
     }
   }
 
