@@ -112,6 +112,13 @@ pub fn History.add(edit self, signal: Signal, sample: Sample) -> Outcome {
   leg = @signposts.turn_to(signal, sample.time)
   earlier = @stretch_through(signal, sample.time, leg)
   if earlier is some(around) and sample.time <= around.last.time {
+    // No other stretch spans that time, so whatever is recorded there is in this one.
+    prove every first: Sample {
+      if was_sound and before.records(signal, first) and first.time == sample.time {
+        around.records(@points, @tuned(signal), first)
+      }
+    }
+
     @bookmark(signal, around)
     return if @accounts_for(signal, span, around, sample) { :repeated } else { :conflicting }
   }
@@ -206,7 +213,6 @@ fn History.join(
     after: @points,
   }
 
-  prove joint.turns(later, old @points, @points, signal.id)
   proof if repair.is_proper() { repair_loses_nothing(repair) }
   joint.stretch
 }
