@@ -359,6 +359,7 @@ fn History.reading_in(
     if time < end.time {
       neighbors_redraw(stretch, @points, @tuned(signal), from, to, sample)
       if sample != from {
+        // Rounding the line's value doesn't take it out of the tolerance.
         redrawn_within_tolerance(@tuned(signal).kind_at(time), from, to, sample)
       }
     }
