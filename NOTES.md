@@ -1,8 +1,5 @@
 # Notes
 
-## Open questions
-- **May UNDEFINE discard a signal's samples?** Its ticket takes back any definition and doesn't mention samples, but rule 5 says that an acknowledged one is never lost, and its controller may have no copy. So a signal that has a sample, of any quality, gets `ERR recorded` and stays as it is. The cost is that a slip can only be mended before the first sample, and a wrong silence may not be noticed until after. To mend those too, the owner has to say what becomes of the samples: whether they may be erased, or should stay readable under another name.
-
 ## Rules that must always hold
 1. Every good sample that the server added is as near to the redrawn curve as the tolerance that TOLERANCES gives for its time, in whatever order the samples and changes came.
 2. No line is drawn across a gap or a stretch of bad quality, and no average counts that time. A gap is a missing number, a controller's restart, or a silence longer than the signal's own limit.
@@ -23,6 +20,7 @@
 17. Taking back one definition changes no answer about any other signal, then or later.
 18. A name that's defined afresh inherits nothing from its earlier definition.
 19. An UNDEFINE that was answered `OK` survives a power failure.
+20. However many gaps have closed in a signal, a later backlog and a page of its curve take about as long as if none had, which is at most three times as long. That holds at once, and while live samples arrive. Other controllers wait about as long too.
 
 ## Other rules
 - There's no sign-in. Whoever can reach the ports can send samples, define signals and read curves.

@@ -7,7 +7,9 @@ A plant data collector. Controllers send numbered samples over UDP, and the serv
     stet build
     tmp/main --controllers 127.0.0.1:7001 --engineers 127.0.0.1:7002 --data data
 
-There's no sign-in, so listen only on a network that you trust. Then, in bash:
+There's no sign-in, so listen only on a network that you trust. **Whoever can reach the ports can use up the 100,000 signals for good,** by defining names and sending each a sample.
+
+Then, in bash:
 
     exec 3<>/dev/udp/127.0.0.1/7001 4<>/dev/tcp/127.0.0.1/7002
     send() { cat >&3 <<< "$1"; timeout 0.3 cat <&3; }
@@ -38,9 +40,11 @@ To mend a slip in DEFINE, take it back before the signal's first sample, and def
     ask 'DEFINE flow analog 0.5 60'   # OK
     ask 'UNDEFINE steam'              # ERR recorded
 
+The first start on an older build's data folder rewrites its files before it listens, which took about two seconds for four million points. Older builds then refuse the folder, so take a copy first if you may want to go back.
+
 ## The protocol
 
-Both sides speak lines of words. A time is in seconds since 1970, up to the year 9999, and a value is within ±10¹². Both are exact decimals of up to six places, and more places are refused. A signal's name has up to 128 letters, digits and `._-/:`.
+Both sides speak lines of words. A time is in seconds since 1970, up to the year 9999, and a value is within ±10¹². Both are exact decimals of up to six places. Extra zeros are allowed, as in `1.5000000`, and only a number that would have to be rounded is refused. A signal's name has up to 128 letters, digits and `._-/:`.
 
 ### Controllers
 
@@ -52,7 +56,7 @@ Each datagram is a batch, which may mix signals, in any order:
 
 - `id` is any whole number, and comes back in the reply as it was written.
 - `number` is a whole number below 2⁶³, and goes up by one with each sample of that signal.
-- `boot` is a whole number below 2⁶⁴ that has to change whenever the numbering starts again, so it can be random. Late samples go with the boot that they were taken in. A larger boot makes every line malformed.
+- `boot` is a whole number below 2⁶⁴ that has to change whenever the numbering starts again, so it can be random. A larger boot makes every line malformed. Late samples go with the boot that they were taken in. **If they're sent under the wrong one, they hold their gap open for good:** they're added, with a `restart` on either side, and then get `c` under the right one.
 - `quality` is `good`, `uncertain` or `bad`. Only a good sample's value is read, and another's can be any one word.
 
 Once the batch is on disk, the reply is `ACK id` and a letter for each line: `a` added, `r` a repeat, `c` in conflict with what's recorded for that time, `u` an undefined signal, or `m` malformed. After `RETRY id` or no reply, send the batch again, which is always safe.
@@ -64,7 +68,7 @@ Once the batch is on disk, the reply is `ACK id` and a letter for each line: `a`
 - **Samples that are dated in the future shut out the real ones** for the time that they cover, and there's no undo. Times aren't checked against the server's clock.
 - **If a switch changes twice at one time,** the change that arrives second is lost. So is the second of any two samples of a signal that have one time, even if their values are equal. Its number then counts as missing, so the curve has a gap up to the neighboring sample, and averages leave that time out. Give a signal's samples times that are at least a microsecond apart.
 
-**A backlog may come oldest first or newest first,** in batches of any size, while live samples go on arriving. On a straight line, newest first costs at most two points more. Elsewhere it may keep different points, but about as many. Other orders may cost an analog signal about two points for each gap that closes, and a lost sample, a restart or a stray within a newest-first backlog may cost about as much.
+**A backlog may come oldest first or newest first,** in batches of any size, while live samples go on arriving. On a straight line, newest first costs at most two points more. Elsewhere it may keep different points, but about as many. Other orders may cost an analog signal about two points for each gap that closes, and a lost sample, a restart or a stray within a newest-first backlog may cost about as much. However many gaps have closed, a later backlog and a page of CURVE take about as long as if none had.
 
 ### Engineers
 
@@ -81,7 +85,7 @@ Once the batch is on disk, the reply is `ACK id` and a letter for each line: `a`
 | `AVERAGE name from to` | `OK value seconds`: the curve's time-weighted average, and how much of the period had a line. It's `OK none 0` if none did. |
 | `SAVINGS name from to tolerance` | `OK kept n safe n estimate n`: the points kept now, those left if they were thinned with every sample still within that tolerance, and a guess at how many it would have kept from the start. |
 
-**A definition can only be taken back until the signal's first sample,** since an acknowledged sample is never lost. So check SIGNALS before the controller starts sending. UNDEFINE has these replies:
+**A definition can only be taken back until the signal's first sample,** since an acknowledged sample is never lost. So check SIGNALS before the controller starts sending. Once a sample has come, a slip in DEFINE can only be mended by defining another name, and having the controller send that. UNDEFINE has these replies:
 
 | Reply | Meaning |
 |-|-|
@@ -96,6 +100,7 @@ Once the batch is on disk, the reply is `ACK id` and a letter for each line: `a`
 - The defined tolerance counts as a change at time 0, so it can be replaced until the first sample comes. DEFINE still compares with the first definition, and repeating it undoes no change.
 - Changes may be planned ahead, in any order, and one replaces another that has the same time. Repeating one that stands is always `OK`, so after no reply or `ERR unavailable`, send it again.
 - A sample is compressed, and told from a conflict, by the tolerance at its own time, whenever it arrives. Nothing that's already stored is thinned.
+- **A RETUNE to too loose a tolerance loses detail for good,** until a later one tightens it. The samples that were dropped meanwhile can't be brought back.
 - A line goes on through a change, and keeps the last sample before it and the first at or after it, even if the tolerance is the same on both sides.
 
 GAPS gives these reasons:
@@ -157,10 +162,11 @@ The numbers are those of the rules in NOTES.md. An *added* sample is one that's 
 - That UNDEFINE frees the name, and a place among the 100,000 signals, for DEFINE to use.
 - That acknowledged samples, and each RETUNE and UNDEFINE that was answered `OK`, survive crashes, power failures and full disks (5, 15, 19). test/plant.py also kills the built server, and checks every sample against its replies.
 - SAVINGS's counts, against a slow compressor, on generated signals, changes and periods: thinning to `safe` leaves every good sample within the tolerance asked for, `estimate` equals `safe` at the signal's own, and neither crosses a gap, bad quality or a change (7, 8, 9).
+- That closed gaps don't slow a backlog or a curve (20). test/speed.py and test/drawn_speed.py time the built server against one that got the same samples in order. slow/large_plant.py does so with four million points, and also times another controller's wait. It's run by hand.
 - What the parsers read, and a connection's limits.
 
 On one core, it took over 100,000 samples a second in large batches. With ten million points stored it used 120 MB of memory, and averaged them all in about two seconds. A signal with 5,000 changes over 600,000 samples was about as fast as one with none, since each change that its samples cross costs about as much as two more samples. Taking back a signal with 500,000 planned changes took a few milliseconds. Canceled changes stay on disk, where nothing reads them.
 
 ## The code
 
-Samples pass through `intake`, `batches` and `state`, in the order that `backlog` picks, to `history`, which stores them as a `stretch` of samples with no gap, and finds them again by `timeline`. Each good stretch has a `compressor`, which uses a `door` for an analog signal, and a `back_door` if its line grows back in time. `tolerances` holds each signal's changes. Requests pass through `talk` and `requests` to `queries`. The history's claims use terms that `layout`, `line` and `tuned` define, and the lemmas behind them are in src/proofs/.
+Samples pass through `intake`, `batches` and `state`, in the order that `backlog` picks, to `history`, which stores them as a `stretch` of samples with no gap, and finds them again by `timeline`. A removed row slows every search that passes it, so no point's row is removed, and `signposts` leads searches past those of stretches. Each good stretch has a `compressor`, which uses a `door` for an analog signal, and a `back_door` if its line grows back in time. `tolerances` holds each signal's changes. Requests pass through `talk` and `requests` to `queries`. The history's claims use terms that `layout`, `line` and `tuned` define, and the lemmas behind them are in src/proofs/.
