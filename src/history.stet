@@ -25,6 +25,8 @@ pub type History {
   points: store.Table<Key, Value, store.OnDisk> = store.Table(),
   // For each signal, the start of the stretch that a sample last fell in. It's only for speed.
   bookmarks: store.Table<Size, Time> = store.Table(),
+  // For each signal, where a sample was last compared with its curve. It's only for speed too.
+  trails: store.Table<Size, Trail, store.Unsaved> = store.Table(),
   pub readonly signposts: Signposts = Signposts(),
   pub readonly tolerances: Tolerances = Tolerances(),
 }
@@ -120,7 +122,10 @@ pub fn History.add(edit self, signal: Signal, sample: Sample) -> Outcome {
     }
 
     @bookmark(signal, around)
-    return if @accounts_for(signal, span, around, sample) { :repeated } else { :conflicting }
+    var trail = @trails.get(signal.id) else Trail()
+    is_repeat = @accounts_for(signal, span, around, sample, edit trail)
+    @trails.put(signal.id, trail)
+    return if is_repeat { :repeated } else { :conflicting }
   }
 
   // The sample is in a gap, so no point lies between it and the stretch before.
@@ -225,11 +230,11 @@ fn History.accounts_for(
   span: Span,
   stretch: Stretch,
   sample: Sample,
+  edit trail: Trail,
 ) -> Bool {
   if sample.boot != stretch.first.boot { return false }
   if sample.number < stretch.first.number or sample.number > stretch.last.number { return false }
 
-  var trail = Trail()
   match (@reading_in(signal, stretch, sample.time, edit trail), sample.reading) {
     (:good(drawn), :good(value)) => (drawn - value).abs() <= span.change.tolerance
     (recorded, reading) => recorded == reading

@@ -135,6 +135,8 @@ def check_poor_link(has_live_samples):
         what = "a backlog among live samples" if has_live_samples else "a backlog"
         compare(f"{what} after a repaired week", servers, backlog, Server.send)
         expect_unbroken(servers, last)
+        repeats = batches(flat(range(DAY, 0, -1)))
+        compare("a repaired day, sent again", servers, repeats, lambda to, it: to.send(it, "r"))
 
 
 def check_newest_first():
