@@ -7,6 +7,7 @@ import socket
 import subprocess
 import tempfile
 import time
+from concurrent.futures import ThreadPoolExecutor
 from contextlib import contextmanager
 
 START = 1_800_000_000
@@ -103,9 +104,12 @@ def compare_flat_page(what, servers, first):
 
 def repair_week(servers, is_late):
     week = range(1, WEEK + 1)
-    servers[0].send_all(flat(week))
-    servers[1].send_all(flat(n for n in week if not is_late(n)))
-    servers[1].send_all(flat(n for n in week if is_late(n)))
+    with ThreadPoolExecutor(1) as pool:
+        in_order = pool.submit(servers[0].send_all, flat(week))
+        servers[1].send_all(flat(n for n in week if not is_late(n)))
+        servers[1].send_all(flat(n for n in week if is_late(n)))
+        in_order.result()
+
     for server in servers:
         server.send(flat([WEEK + DAY + 1]))
 
