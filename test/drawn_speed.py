@@ -68,11 +68,11 @@ def check(seed, disorder, kind, reading):
             for batch in arrivals + [[3 * LAST]]:
                 server.send(lines(batch))
 
-        compare_requests("CURVE", [0] * 50, step=1)
+        compare_requests("CURVE", [0] * 200, step=1)
         compare_requests("CURVE", [200] * 20, step=1)
         compare_requests("CURVE", [LAST - FIRST] * 20, step=200)
-        compare_requests("GAPS", [LAST] * 50)
-        compare_requests("AVERAGE", [5] * 50)
+        compare_requests("GAPS", [LAST] * 200)
+        compare_requests("AVERAGE", [5] * 200)
 
         size = rng.choice([2, 10, 100])
         after = range(LAST + BACKLOG, LAST, -1)
