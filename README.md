@@ -130,22 +130,22 @@ The numbers are those of the rules in NOTES.md. An *added* sample is one that's 
 - Every kept point is a real sample.
 
 **Proved of repeats, conflicts and RETUNE** (src/history.stet):
-- A sample is added exactly when its time has no sample yet, and isn't between two neighbors that are joined. Otherwise the curve stays as it was (10).
+- A sample is added exactly when its time has no sample yet, and isn't between two neighbors that are joined. Otherwise the curve stays as it was (5).
 - An added sample that's sent again is a repeat (4).
-- A sample with the time of an added one is a conflict if its boot or quality differs, or if its value differs by more than twice the tolerance (10).
-- A change of tolerance is accepted exactly when it repeats one that stands, or is later than all of the signal's samples. It alters no kept point, and replaces only a change with the same time. No sample alters a change (14, 15).
+- A sample with the time of an added one is a conflict if its boot or quality differs, or if its value differs by more than twice the tolerance (5).
+- A change of tolerance is accepted exactly when it repeats one that stands, or is later than all of the signal's samples. It alters no kept point, and replaces only a change with the same time. No sample alters a change (9).
 
 **Proved of everything that the server saves** (src/state.stet):
-- It loses no added sample, and never alters the tolerance at or before a sample's time (5, 14).
-- It never alters a definition, and removes only a signal that has no samples. This is also checked at run time (11).
-- UNDEFINE removes the signal exactly when the name is defined and has no samples. Otherwise it changes nothing (5, 11).
-- No DEFINE, UNDEFINE, RETUNE or sample touches what's stored for another signal (17).
-- A name that's defined afresh starts with no samples, and no earlier change of tolerance (18).
+- It loses no added sample, and never alters the tolerance at or before a sample's time (6, 9).
+- It never alters a definition, and removes only a signal that has no samples. This is also checked at run time (10).
+- UNDEFINE removes the signal exactly when the name is defined and has no samples. Otherwise it changes nothing (6, 10).
+- No DEFINE, UNDEFINE, RETUNE or sample touches what's stored for another signal (10).
+- A name that's defined afresh starts with no samples, and no earlier change of tolerance (10).
 
 **Also proved:**
-- A batch's sample only counts as added if it's then in the history, and no `ACK` is sent until the store has reported a successful save (5, src/intake.stet).
+- A batch's sample only counts as added if it's then in the history, and no `ACK` is sent until the store has reported a successful save (6, src/intake.stet).
 - The compressor that SAVINGS thins with keeps only points that it's given, and redraws the others within the tolerance that it's given (src/series.stet).
-- The tolerance that `estimate` thins by is exactly √(asked² − own²), rounded down to a millionth (8, src/thinning.stet).
+- The tolerance that `estimate` thins by is exactly √(asked² − own²), rounded down to a millionth (11, src/thinning.stet).
 - No datagram or request can cause a panic while it's being parsed.
 
 **Where the proofs stop.** They're about what's stored, and the curve's value at one time, and they leave out these things:
@@ -154,15 +154,15 @@ The numbers are those of the rules in NOTES.md. An *added* sample is one that's 
 - **They assume that the data folder began empty,** and that only this program has written to it. Nothing checks that the rows in an existing one fit together.
 
 **Only tested:**
-- That no more points are kept than need be (6), which ones a repair keeps, and that those beside a change of tolerance are kept (16). Generated samples are lost, repeated, delayed and contradicted, with changes of tolerance among them, and after each one the history is compared with a model that remembers them all (src/model.tests).
-- That a backlog that comes newest first keeps only its bends, however it's cut into batches (13), and that the order in which a batch's samples are added doesn't change which are refused (src/intake.tests).
-- Against that model too: an analog curve's values between its samples, and whether a refused sample is a repeat or a conflict, where the proofs leave that open (10).
+- That no more points are kept than need be (7), which ones a repair keeps, and that those beside a change of tolerance are kept (9). Generated samples are lost, repeated, delayed and contradicted, with changes of tolerance among them, and after each one the history is compared with a model that remembers them all (src/model.tests).
+- That a backlog that comes newest first keeps only its bends, however it's cut into batches (8), and that the order in which a batch's samples are added doesn't change which are refused (src/intake.tests).
+- Against that model too: an analog curve's values between its samples, and whether a refused sample is a repeat or a conflict, where the proofs leave that open (5).
 - POINTS, GAPS, CURVE, AVERAGE and TOLERANCES, against the model, over generated periods and in small pages. AVERAGE is also compared with the samples' own average, and GAPS with CURVE (12). Of these, only TOLERANCES is given generated changes of tolerance.
-- That the replies about a signal are the same whatever other definitions were taken back, its own earlier ones included (17, 18). Generated requests and samples for several names are compared with a model that keeps each definition apart (src/state.tests).
+- That the replies about a signal are the same whatever other definitions were taken back, its own earlier ones included (10). Generated requests and samples for several names are compared with a model that keeps each definition apart (src/state.tests).
 - That UNDEFINE frees the name, and a place among the 100,000 signals, for DEFINE to use.
-- That acknowledged samples, and each RETUNE and UNDEFINE that was answered `OK`, survive crashes, power failures and full disks (5, 15, 19). test/plant.py also kills the built server, and checks every sample against its replies.
-- SAVINGS's counts, against a slow compressor, on generated signals, changes and periods: thinning to `safe` leaves every good sample within the tolerance asked for, `estimate` equals `safe` at the signal's own, and neither crosses a gap, bad quality or a change (7, 8, 9).
-- That closed gaps don't slow a backlog or a curve (20). test/speed.py and test/drawn_speed.py time the built server against one that got the same samples in order. slow/large_plant.py does so with four million points, and also times another controller's wait. It's run by hand.
+- That acknowledged samples, and each RETUNE and UNDEFINE that was answered `OK`, survive crashes, power failures and full disks (6). test/plant.py also kills the built server, and checks every sample against its replies.
+- SAVINGS's counts, against a slow compressor, on generated signals, changes and periods: thinning to `safe` leaves every good sample within the tolerance asked for, `estimate` equals `safe` at the signal's own, and neither crosses a gap, bad quality or a change (11).
+- That closed gaps don't slow a backlog or a curve (13). test/speed.py and test/drawn_speed.py time the built server against one that got the same samples in order. slow/large_plant.py does so with four million points, and also times another controller's wait. It's run by hand.
 - What the parsers read, and a connection's limits.
 
 On one core, it took over 100,000 samples a second in large batches. With ten million points stored it used 120 MB of memory, and averaged them all in about two seconds. A signal with 5,000 changes over 600,000 samples was about as fast as one with none, since each change that its samples cross costs about as much as two more samples. Taking back a signal with 500,000 planned changes took a few milliseconds. Canceled changes stay on disk, where nothing reads them.
