@@ -700,3 +700,74 @@ test "extra zeros are allowed, and only a number that would have to be rounded i
     expect ask("POINTS z 0 99.0000001") == "ERR arguments"
   })
 }
+
+test "a name has up to 128 characters, its case matters, and SIGNALS starts from any word" {
+  (longest, too_long) = ("x".repeat(128), "x".repeat(129))
+  with_server(() => {
+    for name in ["b", "B", "a/1:x-y_z.0", longest] { expect ask("DEFINE {name} switch 60") == "OK" }
+    expect ask("DEFINE {too_long} switch 60") == "ERR arguments"
+    lines = ["{longest} 1 10 1 good", "{too_long} 1 10 1 good", "A 1 10 1 good"]
+    expect send(lines) == "ACK 1 amu"
+    expect ask("SIGNALS a") == "OK 3\na/1:x-y_z.0 switch 60\nb switch 60\n{longest} switch 60"
+    expect ask("SIGNALS y") == "OK 0"
+  })
+}
+
+test "a switch may have any values, and its average weighs each by its time" {
+  with_server(() => {
+    expect ask("DEFINE v switch 60") == "OK"
+    lines = ["v 1 0 0 good", "v 2 10 2 good", "v 3 20 2 good", "v 4 40 -1 good", "v 5 50 -1 good"]
+    expect send(lines) == "ACK 1 aaaaa"
+    expect ask("POINTS v 0 99") == "OK 4\n0 0 start\n10 2 joined\n40 -1 joined\n50 -1 joined"
+    expect ask("AVERAGE v 0 99") == "OK 1 50"
+  })
+}
+
+test "below zero too, CURVE rounds down and AVERAGE to the nearest millionth" {
+  with_server(() => {
+    expect ask("DEFINE d analog 0 60") == "OK"
+    expect send(["d 1 0 0 good", "d 2 3 -1 good"]) == "ACK 1 aa"
+    expect ask("CURVE d 1 2 1") == "OK 2\n1 -0.333334\n2 -0.666667"
+    expect ask("AVERAGE d 0 2") == "OK -0.333333 2"
+  })
+}
+
+test "late samples under the wrong boot hold their gap open" {
+  with_server(() => {
+    expect ask("DEFINE b analog 0.5 60") == "OK"
+    expect send(["b 1 10 0 good", "b 2 20 0 good", "b 5 50 0 good"]) == "ACK 1 aaa"
+    expect send_datagram("BATCH 1 2\nb 3 30 0 good\nb 4 40 0 good") == "ACK 1 aa"
+    expect send(["b 3 30 0 good", "b 4 40 0 good"]) == "ACK 1 cc"
+    expect ask("GAPS b 10 50") == "OK 2\n20 30 restart\n40 50 restart"
+    expect ask("AVERAGE b 0 99") == "OK 0 20"
+  })
+}
+
+test "a late sample leaves a silence open if it's a microsecond too long" {
+  with_server(() => {
+    expect ask("DEFINE q analog 0.5 60") == "OK"
+    expect send(["q 1 10 1 good", "q 3 130.000001 1 good"]) == "ACK 1 aa"
+    expect ask("GAPS q 10 130") == "OK 1\n10 130.000001 missing 2 2"
+    expect send(["q 2 70 1 good"]) == "ACK 1 a"
+    expect ask("GAPS q 10 130") == "OK 1\n70 130.000001 silence"
+    expect ask("AVERAGE q 0 999") == "OK 1 60"
+  })
+}
+
+test "two long backlogs that came newest first are joined after a restart" {
+  with_server(() => {
+    expect ask("DEFINE p analog 0.5 60", "before") == "OK"
+    for n in reverse 1..=100 {
+      if n != 51 { expect send(["p {n} {n} 1 good"]) == "ACK 1 a" }
+    }
+
+    power_loss()
+    start([])
+    expect ask("GAPS p 1 100") == "OK 1\n50 52 missing 51 51"
+    expect send(["p 51 51 1 good"]) == "ACK 1 a"
+    expect ask("GAPS p 1 100") == "OK 0"
+    expect ask("POINTS p 0 999") == "OK 4\n1 1 start\n50 1 joined\n52 1 joined\n100 1 joined"
+    expect ask("RETUNE p 100 1") == "ERR recorded"
+    expect send(["p 25 25 1 good", "p 75 75 1 good"]) == "ACK 1 rr"
+  })
+}
