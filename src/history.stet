@@ -287,7 +287,7 @@ pub fn History.retune(edit self, signal: Signal, change: Change) -> Bool {
 }
 
 // For a signal that has no samples, and whose id will never be used again.
-pub fn History.retire(edit self, signal: Signal) { @tolerances.retire(signal) }
+pub fn History.undefine(edit self, signal: Signal) { @tolerances.undefine(signal) }
 
 // ## Reading
 

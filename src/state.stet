@@ -1,7 +1,7 @@
 // The stored data, and the rules that every change to it has to follow.
 import server/saved_state
 import server/store
-import ./history { History, signal_is_undisturbed }
+import ./history { History, others_are_undisturbed }
 import ./rejection { Rejection }
 import ./samples { Outcome, Sample }
 import ./signals { Change, Definition, Name, Signal }
@@ -11,14 +11,14 @@ const max_signals = 100_000
 pub type State {
   pub readonly signals: store.Table<Name, Signal> = store.Table(max_rows: max_signals),
   pub readonly history: History = History(),
-  // How many definitions have been taken back. Their ids are never given again.
-  retired_count: Size = 0,
+  // How many definitions `undefine` has taken back. Their ids are never given again.
+  undefined_count: Size = 0,
   // Whether a build that has signposts has started on this data. Older builds would misread its
   // lines, whose first points have no rows, and this field makes them refuse it.
   pub is_upgraded: Bool = false,
 }
 
-pub State is store.Tables
+pub State is store.Tables { undefined_count as "retired_count" }
 
 pub const database = saved_state.Database<State>.new()
 
@@ -58,22 +58,25 @@ pub spec fn State.is_valid(self) -> Bool {
   @history.is_orderly() and are_sound and are_distinct and are_others_unused
 }
 
-// Whether this has every signal that `before` had, with all of its samples.
+// Whether this still has a name's signal, if `before` had one, with all of its samples.
+spec fn State.keeps(self, before: State, name: Name) -> Bool {
+  signal = before.signals.row(name) else return true
+  @signals.row(name) == signal and @history.extends(before.history, signal)
+}
+
+// Whether the name is defined, and has no samples.
+spec fn State.has_blank(self, name: Name) -> Bool {
+  @signals.row(name) is some(signal) and @history.is_blank(signal)
+}
+
 pub spec fn State.extends(self, before: State) -> Bool {
-  every name: Name {
-    if before.signals.row(name) is some(signal) {
-      @signals.row(name) == signal and @history.extends(before.history, signal)
-    }
-  }
+  every name: Name { @keeps(before, name) }
 }
 
 // Like `extends`, but a signal that had no samples may be gone.
 spec fn State.keeps_samples_of(self, before: State) -> Bool {
   every name: Name {
-    if before.signals.row(name) is some(signal) {
-      (@signals.row(name) == signal and @history.extends(before.history, signal))
-        or (@signals.row(name) is none and before.history.is_blank(signal))
-    }
+    @keeps(before, name) or (before.has_blank(name) and @signals.row(name) is none)
   }
 }
 
@@ -100,7 +103,7 @@ pub fn State.new() -> State {
   State {}
 }
 
-fn State.next_id(self) -> Int { @signals.size() + @retired_count }
+fn State.next_id(self) -> Int { @signals.size() + @undefined_count }
 
 // Repeating a definition does nothing, so a client that got no reply can send it again.
 pub fn State.define(edit self, name: Name, definition: Definition) {
@@ -125,10 +128,7 @@ pub fn State.define(edit self, name: Name, definition: Definition) {
 // A signal that has samples is refused, since an acknowledged sample must never be lost.
 pub fn State.undefine(edit self, name: Name) {
   spec before = old self
-  claim if before.is_valid() {
-    succeeds == (before.signals.row(name) is some(defined) and before.history.is_blank(defined))
-  }
-
+  claim if before.is_valid() { succeeds == before.has_blank(name) }
   claim if succeeds {
     @signals.row(name) is none and @signals.size() == before.signals.size() - 1
   }
@@ -146,15 +146,9 @@ pub fn State.undefine(edit self, name: Name) {
   if @history.has_samples(signal) { fail Rejection.recorded }
 
   @signals.remove(name)
-  @retired_count += 1
-  @history.retire(signal)
-  prove every other: Signal {
-    if other.id != signal.id and before.history.is_sound(other) {
-      @history.is_sound(other) and @history.extends(before.history, other)
-    }
-  } by {
-    signal_is_undisturbed(before.history, @history, other)
-  }
+  @undefined_count += 1
+  @history.undefine(signal)
+  proof if before.is_valid() { others_are_undisturbed(before.history, @history, signal) }
 }
 
 pub fn State.retune(edit self, name: Name, change: Change) {
@@ -169,13 +163,7 @@ pub fn State.retune(edit self, name: Name, change: Change) {
   signal = @signals.get(name) else fail Rejection.undefined
   if signal.definition.kind is :switch { fail Rejection.switch }
   is_taken = @history.retune(signal, change)
-  prove every other: Signal {
-    if other.id != signal.id and before.history.is_sound(other) {
-      @history.is_sound(other) and @history.extends(before.history, other)
-    }
-  } by {
-    signal_is_undisturbed(before.history, @history, other)
-  }
+  proof if before.is_valid() { others_are_undisturbed(before.history, @history, signal) }
 
   if not is_taken { fail Rejection.recorded }
 }
@@ -190,13 +178,7 @@ pub fn State.add(edit self, name: Name, sample: Sample) -> Outcome? {
 
   signal = try @signals.get(name)
   outcome = @history.add(signal, sample)
-  prove every other: Signal {
-    if other.id != signal.id and before.history.is_sound(other) {
-      @history.is_sound(other) and @history.extends(before.history, other)
-    }
-  } by {
-    signal_is_undisturbed(before.history, @history, other)
-  }
+  proof if before.is_valid() { others_are_undisturbed(before.history, @history, signal) }
 
   outcome
 }

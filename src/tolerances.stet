@@ -53,7 +53,7 @@ pub fn Tolerances.set(edit self, signal: Signal, change: Change) {
 
 // Frees the memory of a signal whose id will never be used again. Its rows stay in `changes`, where
 // nothing reads them, since there may be too many to remove in one transaction.
-pub fn Tolerances.retire(edit self, signal: Signal) { @bookmarks.remove(signal.id) }
+pub fn Tolerances.undefine(edit self, signal: Signal) { @bookmarks.remove(signal.id) }
 
 // Whether the signal has any change but its defined tolerance at time 0.
 pub fn Tolerances.is_retuned(self, signal: Signal) -> Bool {

@@ -30,12 +30,12 @@ test "changes may be set in any order, and each signal finds just its own" (
   }
 }
 
-test "a signal that's retired leaves nothing in memory" {
+test "a signal that's taken back leaves nothing in memory" {
   var tolerances = Tolerances()
   for id in 0..3 {
     tolerances.set(signal_of(:analog(2), id), Change { time: 5, tolerance: 1 })
   }
 
-  tolerances.retire(signal_of(:analog(2), id: 1))
+  tolerances.undefine(signal_of(:analog(2), id: 1))
   expect tolerances.bookmarks.all().keys() == [0, 2]
 }

@@ -56,7 +56,7 @@ proof fn merge_loses_nothing(before: History, after: History, signal: Signal, st
 }
 
 // A signal depends only on its own rows, and on no change that's later than all of its samples.
-pub proof fn signal_is_undisturbed(before: History, after: History, signal: Signal) {
+proof fn signal_is_undisturbed(before: History, after: History, signal: Signal) {
   require before.is_sound(signal), after.is_orderly(), after.agrees_on(before, signal.id)
   require after.tolerances.is_sound(signal)
   require every covered: Time, time: Time {
@@ -88,5 +88,24 @@ pub proof fn signal_is_undisturbed(before: History, after: History, signal: Sign
   } by {
     stretch_is_undisturbed(stretch, before.points, after.points, before.tuned(signal))
     stretch_outlasts_retuning(stretch, after.points, before.tuned(signal), after.tuned(signal))
+  }
+}
+
+// All signals share the same tables, so it takes a proof that editing one's rows leaves the others
+// sound, with all of their samples.
+pub proof fn others_are_undisturbed(before: History, after: History, edited: Signal) {
+  require after.is_orderly()
+  require every id: Size {
+    if id != edited.id {
+      after.agrees_on(before, id) and after.tolerances.agrees_on(before.tolerances, id)
+    }
+  }
+
+  claim every other: Signal {
+    if other.id != edited.id and before.is_sound(other) {
+      after.is_sound(other) and after.extends(before, other)
+    }
+  } by {
+    signal_is_undisturbed(before, after, other)
   }
 }
