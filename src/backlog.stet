@@ -15,7 +15,9 @@ pub fn arrange(history: History, signal: Signal, edit lines: [Line]) {
   if signal.definition.kind is :switch { return }  // It keeps the same points in any order.
 
   // Most batches come in order, and this spares them a search.
-  if history.bookmarked(signal) is some(latest) and are_numbered_on(latest.last, lines) { return }
+  if history.recent_stretch(signal) is some(recent) and are_numbered_on(recent.last, lines) {
+    return
+  }
 
   var start = 0
   while lines.size - start > 1

@@ -13,7 +13,7 @@ import ./stretch {
 }
 import ./timeline { is_vacant }
 import ./tolerances { Span, Tolerances, Tuned, past_is_undisturbed, span_is_followed }
-import ./units { Period, Time, Value }
+import ./units { Period, Time, Value, all_time }
 
 type Key = (Size, Time)  // a signal's id, and a time
 
@@ -23,15 +23,15 @@ pub type History {
   // The points that each good stretch keeps between its first and its last. Those two may yet be
   // dropped, and a removed row would slow each search that passes it, so the stretch holds them.
   points: store.Table<Key, Value, store.OnDisk> = store.Table(),
-  // For each signal, the start of the stretch that a sample last fell in. It's only for speed.
-  bookmarks: store.Table<Size, Time> = store.Table(),
-  // For each signal, where a sample was last compared with its curve. It's only for speed too.
-  trails: store.Table<Size, Trail, store.Unsaved> = store.Table(),
+  // Each table that's named `recent_…`, here and in the two fields below, remembers where a signal
+  // was last looked up. Its next sample is likely to fall there too, which spares a search on disk.
+  recent_stretches: store.Table<Size, Time> = store.Table(),  // by their keys in `stretches`
+  recent_segments: store.Table<Size, Period, store.Unsaved> = store.Table(),
   pub readonly signposts: Signposts = Signposts(),
   pub readonly tolerances: Tolerances = Tolerances(),
 }
 
-pub History is store.Tables
+pub History is store.Tables { recent_stretches as "bookmarks" }
 
 pub fn History.new() -> History { History {} }
 
@@ -102,11 +102,11 @@ pub fn History.add(edit self, signal: Signal, sample: Sample) -> Outcome {
     }
   }
 
-  // The bookmark follows the sample, or later lookups would be slow.
+  // The sample's stretch is remembered, or later lookups would be slow.
   claim if before.is_orderly() {
-    @bookmarks.row(signal.id) is some(start)
-      and @stretches.row((signal.id, start)) is some(bookmarked)
-      and bookmarked.spans(sample.time)
+    @recent_stretches.row(signal.id) is some(start)
+      and @stretches.row((signal.id, start)) is some(recent)
+      and recent.spans(sample.time)
   }
 
   span = @tolerances.turn_to(signal, sample.time)
@@ -121,10 +121,10 @@ pub fn History.add(edit self, signal: Signal, sample: Sample) -> Outcome {
       }
     }
 
-    @bookmark(signal, around)
-    var trail = @trails.get(signal.id) else Trail()
-    is_repeat = @accounts_for(signal, span, around, sample, edit trail)
-    @trails.put(signal.id, trail)
+    @remember(signal, around)
+    var recent_segment = @recent_segments.get(signal.id) else all_time
+    is_repeat = @accounts_for(signal, span, around, sample, edit recent_segment)
+    @recent_segments.put(signal.id, recent_segment)
     return if is_repeat { :repeated } else { :conflicting }
   }
 
@@ -169,15 +169,15 @@ pub fn History.add(edit self, signal: Signal, sample: Sample) -> Outcome {
   }
 
   @stretches.put((signal.id, stretch.first.time), stretch)
-  @bookmark(signal, stretch)
+  @remember(signal, stretch)
   prove if before.is_orderly() { @is_orderly() }
   proof if was_sound { merge_loses_nothing(before, self, signal, stretch) }
   :added
 }
 
-fn History.bookmark(edit self, signal: Signal, stretch: Stretch) {
+fn History.remember(edit self, signal: Signal, stretch: Stretch) {
   start = stretch.first.time
-  if @bookmarks.get(signal.id) != start { @bookmarks.put(signal.id, start) }
+  if @recent_stretches.get(signal.id) != start { @recent_stretches.put(signal.id, start) }
 }
 
 // If two stretches join, this updates their points, and returns the stretch for the caller to save.
@@ -230,12 +230,12 @@ fn History.accounts_for(
   span: Span,
   stretch: Stretch,
   sample: Sample,
-  edit trail: Trail,
+  edit recent_segment: Period,
 ) -> Bool {
   if sample.boot != stretch.first.boot { return false }
   if sample.number < stretch.first.number or sample.number > stretch.last.number { return false }
 
-  match (@reading_in(signal, stretch, sample.time, edit trail), sample.reading) {
+  match (@reading_in(signal, stretch, sample.time, edit recent_segment), sample.reading) {
     (:good(drawn), :good(value)) => (drawn - value).abs() <= span.change.tolerance
     (recorded, reading) => recorded == reading
   }
@@ -297,24 +297,23 @@ pub fn History.has_samples(self, signal: Signal) -> Bool {
   @stretch_through(signal, units.max_time) is not none
 }
 
-// Where a signal's curve was last read, which makes it quicker to read nearby. It never changes an
-// answer.
-pub type Trail {
-  leg: Leg? = none,
-  line: Period = Period { from: 0, to: units.max_time },  // from one kept point to the next
-}
+// Where one request last read a signal's curve, which makes it quicker to read nearby. It never
+// changes an answer.
+pub type Cursor { recent_leg: Leg? = none, recent_segment: Period = all_time }
 
-pub fn Trail.new() -> Trail { Trail {} }
+pub fn Cursor.new() -> Cursor { Cursor {} }
 
-// How far back and ahead the kept points on either side of a time are likely to be.
-fn Trail.guess(self, time: Time) -> (Int, Int) {
-  if @line.from <= time < @line.to { return (@line.from, @line.to) }
-  reach = 2 * (@line.to - @line.from)
+// How far back and ahead the kept points on either side of a time are likely to be. A segment is
+// the time from one kept point to the next.
+fn likely_bounds(recent_segment: Period, time: Time) -> (Int, Int) {
+  Period { from, to } = recent_segment
+  if from <= time < to { return (from, to) }
+  reach = 2 * (to - from)
   (time - reach, time + reach)
 }
 
 // What the redrawn curve shows at a time, or none in a gap.
-pub fn History.reading_at(self, signal: Signal, time: Time, edit trail: Trail) -> Reading? {
+pub fn History.reading_at(self, signal: Signal, time: Time, edit cursor: Cursor) -> Reading? {
   claim if @is_sound(signal) { (result is not none) == @covers(signal, time) }
 
   // **Tolerance.** The curve is close enough to each recorded sample, and has its quality.
@@ -326,10 +325,10 @@ pub fn History.reading_at(self, signal: Signal, time: Time, edit trail: Trail) -
     }
   }
 
-  if trail.leg?.has(time) != true { trail.leg = @signposts.leg_at(signal, time) }
-  stretch = try @stretch_through(signal, time, trail.leg)
+  if cursor.recent_leg?.has(time) != true { cursor.recent_leg = @signposts.leg_at(signal, time) }
+  stretch = try @stretch_through(signal, time, cursor.recent_leg)
   if time > stretch.last.time { return none }
-  @reading_in(signal, stretch, time, edit trail)
+  @reading_in(signal, stretch, time, edit cursor.recent_segment)
 }
 
 fn History.reading_in(
@@ -337,7 +336,7 @@ fn History.reading_in(
   signal: Signal,
   stretch: Stretch,
   time: Time,
-  edit trail: Trail,
+  edit recent_segment: Period,
 ) -> Reading {
   require stretch.first.time <= time <= stretch.last.time
   claim if stretch.fits(@points, @tuned(signal)) {
@@ -349,10 +348,10 @@ fn History.reading_in(
   }
 
   end = stretch.last.point() else return stretch.last.reading
-  (back, ahead) = trail.guess(time)
+  (back, ahead) = likely_bounds(recent_segment, time)
   from = @point_through(signal, stretch, time, back)
   to = @point_after(signal, stretch, time, ahead) else end
-  trail.line = Period { from: from.time, to: to.time }
+  recent_segment = Period { from: from.time, to: to.time }
   drawn = signal.definition.kind.redraw(from, to, time)
   prove every sample: Point {
     if stretch.fits(@points, @tuned(signal))
@@ -407,7 +406,10 @@ pub fn History.visit_stretches(self, signal: Signal, period: Period, visit: fn(S
   while rows.next() is some(row) {
     stretch = row.value()
     if visit(stretch) is :stop or stretch.last.time >= period.to { return }
-    if stretch.scars.count >= signposts.many_scars {
+
+    // The walk would now step over each of this stretch's scars. If there are many, it's quicker to
+    // start a new one beyond them.
+    if stretch.scars.are_many() {
       rows = @stretches.all().under(signal.id).after((signal.id, stretch.last.time))
     }
   }
@@ -437,14 +439,14 @@ fn History.point_after(self, signal: Signal, stretch: Stretch, time: Time, guess
 }
 
 // The stretch that the signal's last sample fell in, which is quicker to find than any other.
-pub fn History.bookmarked(self, signal: Signal) -> Stretch? {
-  @stretches.get((signal.id, try @bookmarks.get(signal.id)))
+pub fn History.recent_stretch(self, signal: Signal) -> Stretch? {
+  @stretches.get((signal.id, try @recent_stretches.get(signal.id)))
 }
 
 // The latest stretch that doesn't start after `time`. If the caller has the time's leg, from
 // `signposts`, that spares a search.
 pub fn History.stretch_through(self, signal: Signal, time: Time, leg: Leg? = none) -> Stretch? {
-  // No bookmark, signpost or leg ever changes the answer.
+  // No recent stretch, signpost or leg ever changes the answer.
   claim if @is_orderly() {
     match result {
       some(found) => @has(signal, found)
@@ -456,8 +458,8 @@ pub fn History.stretch_through(self, signal: Signal, time: Time, leg: Leg? = non
 
   // Of the leg's stretches, only the first may have many scars, so don't walk into that.
   var start = (leg else @signposts.leg_at(signal, time)).start
-  if @bookmarks.get(signal.id) is some(bookmark) and (start else 0) <= bookmark <= time {
-    start = bookmark
+  if @recent_stretches.get(signal.id) is some(recent) and (start else 0) <= recent <= time {
+    start = recent
   }
 
   if start is some(from) and from <= time and @stretches.get((signal.id, from)) is some(known) {

@@ -10,16 +10,16 @@ fn sample(number: Number, reading: Reading) -> Sample {
 }
 
 fn History.read_afresh(self, signal: Signal, time: Time) -> Reading? {
-  var trail = Trail()
-  @reading_at(signal, time, edit trail)
+  var cursor = Cursor()
+  @reading_at(signal, time, edit cursor)
 }
 
-test "a trail changes no reading, wherever it last led" (seed: u32) {
+test "a cursor changes no reading, wherever it last was" (seed: u32) {
   run = plant.run(seed, each(Kind.analog(4), Kind.switch))
-  var rng = random.new(seed), trail = Trail()
+  var rng = random.new(seed), cursor = Cursor()
   for _ in 0..50 {
     time = rng.below(run.end)
-    expect run.history.reading_at(run.signal, time, edit trail)
+    expect run.history.reading_at(run.signal, time, edit cursor)
       == run.history.read_afresh(run.signal, time)
   }
 }
@@ -131,7 +131,7 @@ test "while samples come in order, a point is kept only if a line past it would 
   for i, next in sent {
     expect history.add(signal_of(kind), next) == :added
 
-    // A repeat moves the bookmark, and mustn't disturb the door.
+    // A repeat changes the recent stretch, and mustn't disturb the door.
     expect history.add(signal_of(kind), sent[rng.below(i + 1)]) == :repeated
 
     point = next.point() else continue

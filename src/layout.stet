@@ -2,7 +2,7 @@
 part of history
 
 // Each stretch is stored under the time of its first sample, a signal's stretches never overlap,
-// and each bookmark names a stretch.
+// and each recent one still exists.
 pub spec fn History.is_orderly(self) -> Bool {
   are_keyed = every id: Size, start: Time {
     if @stretches.row((id, start)) is some(stretch) { stretch.first.time == start }
@@ -14,11 +14,11 @@ pub spec fn History.is_orderly(self) -> Bool {
     }
   }
 
-  are_bookmarks_current = every id: Size {
-    if @bookmarks.row(id) is some(start) { @stretches.row((id, start)) is not none }
+  do_recent_ones_exist = every id: Size {
+    if @recent_stretches.row(id) is some(start) { @stretches.row((id, start)) is not none }
   }
 
-  are_keyed and are_apart and are_bookmarks_current
+  are_keyed and are_apart and do_recent_ones_exist
 }
 
 pub spec fn History.tuned(self, signal: Signal) -> Tuned { @tolerances.of(signal) }

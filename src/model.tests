@@ -1,5 +1,5 @@
 // A slow, plain history of one signal, for tests to compare the real one with. It's written from
-// NOTES.md, and remembers every sample, so it has no doors, tables or bookmarks.
+// NOTES.md, and remembers every sample, so it has no doors, tables or aids to speed.
 import ./plant { are_neighbors }
 import ./samples { Outcome, Reading, Sample }
 import ./segment { Point }

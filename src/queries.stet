@@ -1,6 +1,6 @@
 // Answers engineers' questions from one version of the State.
 import ./average { Average }
-import ./history { History, Trail }
+import ./history { Cursor, History }
 import ./rejection { Rejection }
 import ./requests { Query }
 import ./samples { Gap, Sample, gap_between }
@@ -88,11 +88,11 @@ fn list_curve(
   step: Interval,
   take page: Page,
 ) -> Text {
-  var trail = Trail()
+  var cursor = Cursor()
   for steps in 0..=(period.to - period.from) / step {
     time = period.from + steps * step
     if page.is_full() { return page.reply(format(time)) }
-    shown = match history.reading_at(signal, time, edit trail) {
+    shown = match history.reading_at(signal, time, edit cursor) {
       some(:good(value)) => format(value)
       some(:uncertain) => "uncertain"
       some(:bad) => "bad"

@@ -15,6 +15,8 @@ pub const many_scars = 32
 // How many scars a stretch has and, if that's many, the time that its signpost stands at.
 pub data Scars { count: Size = 0, signpost: Time? = none }
 
+pub fn Scars.are_many(self) -> Bool { @count >= many_scars }
+
 // The scars of two stretches, and the one that's left at `seam` when they're joined.
 pub fn Scars.join(self, later: Scars, seam: Time) -> Scars {
   count = @count + later.count + 1
@@ -36,26 +38,32 @@ pub fn Leg.has(self, time: Time) -> Bool { (@start else 0) <= time <= @end }
 
 pub type Signposts {
   signs: Timeline<Sign> = store.Table(),
-  // For each signal that has a signpost, a leg in which its next sample is likely to fall.
-  bookmarks: store.Table<Size, Leg> = store.Table(),
+  // A leg in which the signal's next sample is likely to fall. Read it by `recent_leg`.
+  recent_legs: store.Table<Size, Leg> = store.Table(),
 }
 
-pub Signposts is store.Tables
+pub Signposts is store.Tables { recent_legs as "bookmarks" }
 
 pub fn Signposts.new() -> Signposts { Signposts {} }
 
-pub fn Signposts.leg_at(self, signal: Signal, time: Time) -> Leg {
-  bookmarked = @bookmarks.get(signal.id) else return Leg { start: none, end: units.max_time }
-  if bookmarked.has(time) { bookmarked } else { @search(signal, time) }
+// A signal has a row from its first signpost on. Until then it has just one leg, which is all of
+// time, so nothing is ever searched for.
+fn Signposts.recent_leg(self, signal: Signal) -> Leg {
+  @recent_legs.get(signal.id) else Leg { start: none, end: units.max_time }
 }
 
-// Like `leg_at`, but this moves the bookmark there.
-pub fn Signposts.turn_to(edit self, signal: Signal, time: Time) -> Leg {
-  leg = @leg_at(signal, time)
-  if @bookmarks.get(signal.id) is some(bookmarked) and bookmarked != leg {
-    @bookmarks.put(signal.id, leg)
-  }
+pub fn Signposts.leg_at(self, signal: Signal, time: Time) -> Leg {
+  recent = @recent_leg(signal)
+  if recent.has(time) { recent } else { @search(signal, time) }
+}
 
+// Like `leg_at`, but this remembers the leg.
+pub fn Signposts.turn_to(edit self, signal: Signal, time: Time) -> Leg {
+  recent = @recent_leg(signal)
+  if recent.has(time) { return recent }
+
+  leg = @search(signal, time)
+  @recent_legs.put(signal.id, leg)
   leg
 }
 
@@ -84,7 +92,7 @@ pub fn Signposts.update(
     Leg { ..leg, start: covered.from }
   }
 
-  @bookmarks.put(signal.id, rest)
+  @recent_legs.put(signal.id, rest)
 }
 
 fn Signposts.search(self, signal: Signal, time: Time) -> Leg {

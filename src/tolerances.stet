@@ -14,12 +14,11 @@ pub fn Span.has(self, time: Time) -> Bool { @change.time <= time <= @end }
 
 pub type Tolerances {
   pub readonly changes: Timeline<Tolerance> = store.Table(),
-  // For each signal that has a row in `changes`, the span that a sample or a change last fell in.
-  // It spares most samples a search on disk.
-  bookmarks: store.Table<Size, Span> = store.Table(),
+  // The span that the signal's last sample or change fell in. Read it by `recent_span`.
+  recent_spans: store.Table<Size, Span> = store.Table(),
 }
 
-pub Tolerances is store.Tables
+pub Tolerances is store.Tables { recent_spans as "bookmarks" }
 
 pub fn Tolerances.new() -> Tolerances { Tolerances {} }
 
@@ -27,6 +26,12 @@ pub fn Tolerances.new() -> Tolerances { Tolerances {} }
 fn as_defined(signal: Signal) -> Span {
   change = Change { time: 0, tolerance: signal.definition.kind.tolerance() }
   Span { change, end: units.max_time }
+}
+
+// A signal has a row from its first change on. Until then it has just one span, which is all of
+// time, so nothing is ever searched for.
+fn Tolerances.recent_span(self, signal: Signal) -> Span {
+  @recent_spans.get(signal.id) else as_defined(signal)
 }
 
 // This replaces any change that has the same time.
@@ -48,12 +53,12 @@ pub fn Tolerances.set(edit self, signal: Signal, change: Change) {
 
   end = @span_at(signal, change.time).end
   @changes.put((signal.id, change.time), change.tolerance)
-  @bookmarks.put(signal.id, Span { change, end })
+  @recent_spans.put(signal.id, Span { change, end })
 }
 
 // Frees the memory of a signal whose id will never be used again. Its rows stay in `changes`, where
 // nothing reads them, since there may be too many to remove in one transaction.
-pub fn Tolerances.undefine(edit self, signal: Signal) { @bookmarks.remove(signal.id) }
+pub fn Tolerances.undefine(edit self, signal: Signal) { @recent_spans.remove(signal.id) }
 
 // Whether the signal has any change but its defined tolerance at time 0.
 pub fn Tolerances.is_retuned(self, signal: Signal) -> Bool {
@@ -61,15 +66,15 @@ pub fn Tolerances.is_retuned(self, signal: Signal) -> Bool {
 }
 
 pub fn Tolerances.span_at(self, signal: Signal, time: Time) -> Span {
-  // The bookmark never changes the answer.
+  // The recent span never changes the answer.
   claim result.has(time)
   claim if @is_sound(signal) { @of(signal).has_span(result) }
 
-  bookmarked = @bookmarks.get(signal.id) else return as_defined(signal)
-  if bookmarked.has(time) { bookmarked } else { @search(signal, time) }
+  recent = @recent_span(signal)
+  if recent.has(time) { recent } else { @search(signal, time) }
 }
 
-// Like `span_at`, but this moves the bookmark there.
+// Like `span_at`, but this remembers the span.
 pub fn Tolerances.turn_to(edit self, signal: Signal, time: Time) -> Span {
   claim result.has(time)
   claim if (old self).is_sound(signal) { @is_sound(signal) and @of(signal).has_span(result) }
@@ -77,11 +82,11 @@ pub fn Tolerances.turn_to(edit self, signal: Signal, time: Time) -> Span {
     if id != signal.id { @agrees_on(old self, id) }
   }
 
-  bookmarked = @bookmarks.get(signal.id) else return as_defined(signal)
-  if bookmarked.has(time) { return bookmarked }
+  recent = @recent_span(signal)
+  if recent.has(time) { return recent }
 
   span = @search(signal, time)
-  @bookmarks.put(signal.id, span)
+  @recent_spans.put(signal.id, span)
   span
 }
 

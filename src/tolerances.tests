@@ -37,5 +37,5 @@ test "a signal that's taken back leaves nothing in memory" {
   }
 
   tolerances.undefine(signal_of(:analog(2), id: 1))
-  expect tolerances.bookmarks.all().keys() == [0, 2]
+  expect tolerances.recent_spans.all().keys() == [0, 2]
 }

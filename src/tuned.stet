@@ -38,19 +38,19 @@ pub spec fn Tuned.follows(self, span: Span) -> Bool {
   }
 }
 
-// Whether the bookmark is one of the signal's spans. Without one it has no rows, like any switch.
+// Whether the recent span is one of the signal's. Without one it has no changes, like any switch.
 pub spec fn Tolerances.is_sound(self, signal: Signal) -> Bool {
-  bookmarked = @bookmarks.row(signal.id) else return @is_unused(signal.id)
-  signal.definition.kind is :analog(_) and @of(signal).has_span(bookmarked)
+  recent = @recent_spans.row(signal.id) else return @is_unused(signal.id)
+  signal.definition.kind is :analog(_) and @of(signal).has_span(recent)
 }
 
 pub spec fn Tolerances.is_unused(self, id: Size) -> Bool {
-  @bookmarks.row(id) is none and is_vacant(@changes, id, -1, units.max_time)
+  @recent_spans.row(id) is none and is_vacant(@changes, id, -1, units.max_time)
 }
 
 // Whether a signal has the same rows in both.
 pub spec fn Tolerances.agrees_on(self, other: Tolerances, id: Size) -> Bool {
-  @bookmarks.row(id) == other.bookmarks.row(id)
+  @recent_spans.row(id) == other.recent_spans.row(id)
     and every time: Time { @changes.row((id, time)) == other.changes.row((id, time)) }
 }
 

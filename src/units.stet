@@ -12,6 +12,8 @@ pub type Interval = Int where 1 <= it <= max_time
 // Both ends are included.
 pub data Period { from: Time, to: Time } where from <= to
 
+pub const all_time = Period { from: 0, to: max_time }
+
 // Millionths of the signal's own unit.
 pub type Value = Int where -max_value <= it <= max_value
 pub type Tolerance = Int where 0 <= it <= max_value
