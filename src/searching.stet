@@ -1,0 +1,81 @@
+// Finds the stretch or the kept point that's nearest to a time.
+part of history
+
+// ## Stretches
+
+// The stretch that the signal's last sample fell in, which is quicker to find than any other.
+pub fn History.recent_stretch(self, signal: Signal) -> Stretch? {
+  @stretches.get((signal.id, try @recent_stretches.get(signal.id)))
+}
+
+// The latest stretch that doesn't start after `time`. If the caller has the time's leg, from
+// `signposts`, that spares a search.
+pub fn History.stretch_through(self, signal: Signal, time: Time, leg: Leg? = none) -> Stretch? {
+  // No recent stretch, signpost or leg ever changes the answer.
+  claim if @is_orderly() {
+    match result {
+      some(found) => @has(signal, found)
+        and found.first.time <= time
+        and is_vacant(@stretches, signal.id, found.first.time, time)
+      none => is_vacant(@stretches, signal.id, -1, time)
+    }
+  }
+
+  // Of the leg's stretches, only the first may have many scars, so don't walk into that.
+  var start = (leg else @signposts.leg_at(signal, time)).start
+  if @recent_stretches.get(signal.id) is some(recent) and (start else 0) <= recent <= time {
+    start = recent
+  }
+
+  if start is some(from) and from <= time and @stretches.get((signal.id, from)) is some(known) {
+    if time <= known.last.time { return known }
+    return timeline.last(@stretches, signal.id, known.last.time + 1, time)?.1 else known
+  }
+
+  timeline.last(@stretches, signal.id, 0, time)?.1
+}
+
+// The latest stretch that doesn't start after `time`, and the earliest that does.
+pub fn History.stretches_around(self, signal: Signal, time: Time) -> (Stretch?, Stretch?) {
+  earlier = @stretch_through(signal, time)
+  (earlier, @stretch_after(signal, earlier?.last.time else time))
+}
+
+// The earliest stretch that starts after `time`. From inside a stretch, this walks over its scars.
+fn History.stretch_after(self, signal: Signal, time: Time) -> Stretch? {
+  claim if @is_orderly() {
+    match result {
+      some(found) => @has(signal, found)
+        and time < found.first.time
+        and is_vacant(@stretches, signal.id, time, found.first.time - 1)
+      none => is_vacant(@stretches, signal.id, time, units.max_time)
+    }
+  }
+
+  timeline.first(@stretches, signal.id, time, units.max_time)?.1
+}
+
+// ## Points
+
+// The good stretch's latest row in `points` that isn't after `time`, or else its first point.
+fn History.point_through(
+  self,
+  signal: Signal,
+  stretch: Stretch,
+  time: Time,
+  guess: Int = 0,
+) -> Point {
+  if stretch.first.time < time
+      and timeline.last_near(@points, signal.id, stretch.first.time, time, guess)
+        is some((at, value)) {
+    return Point { time: at, value }
+  }
+
+  stretch.first.point() else panic("the stretch is good")
+}
+
+// The stretch's earliest row in `points` that's after `time`.
+fn History.point_after(self, signal: Signal, stretch: Stretch, time: Time, guess: Int) -> Point? {
+  (at, value) = try timeline.first_near(@points, signal.id, time, stretch.last.time, guess)
+  Point { time: at, value }
+}
