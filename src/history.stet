@@ -198,14 +198,11 @@ fn History.join(
   }
 
   joint = try earlier.join(later, signal.definition, span, growth)
-  if joint.keep is some(point) and earlier.first.time < point.time {
+  if joint.earlier_end is some(point) { @points.put((signal.id, point.time), point.value) }
+  if joint.later_start is some(point) {
     @points.put((signal.id, point.time), point.value)
-  }
-
-  if joint.drop is some(time) {
-    @points.remove((signal.id, time))  // It only has a row if an older build wrote the stretch.
-  } else if later.first != later.last and later.first.point() is some(seam) {
-    @points.put((signal.id, seam.time), seam.value)
+  } else if later.line_start() is some(dropped) {
+    @points.remove((signal.id, dropped.time))  // It only has a row if an older build wrote it.
   }
 
   spec repair = Repair {

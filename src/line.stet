@@ -136,20 +136,26 @@ pub spec fn Stretch.takes_over(
   }
 }
 
+// A lone sample ends up at one end of the joined stretch, where no point is stored.
+spec fn Stretch.unless_lone(self, point: Point?) -> Point? {
+  if @first == @last { none } else { point }
+}
+
 // Whether a joint is what comes of giving the later stretch's first sample to the earlier one's
 // compressor. That compressor goes on only if the sample was alone, since otherwise the later
 // stretch's own has samples to protect.
 pub spec fn Joint.carries_on(self, earlier: Stretch, later: Stretch, kind: Kind) -> Bool {
   if @stretch.back_door != earlier.back_door { return false }
-  compressor = earlier.compressor else return @keep is none and @drop is none
-  any next: Compressor {
-    compressor.leads_to(kind, next, @keep)
+  compressor = earlier.compressor else return @earlier_end is none and @later_start is none
+  any next: Compressor, kept: Point? {
+    compressor.leads_to(kind, next, kept)
       and later.first.point() == next.tip()
+      and @earlier_end == earlier.unless_lone(kept)
       and if later.first == later.last {
-        @stretch.compressor == next and @drop is none
+        @stretch.compressor == next and @later_start is none
       } else {
         @stretch.compressor == later.compressor
-          and @drop == if next is :repeat(_) { some(later.first.time) } else { none }
+          and @later_start == if next is :repeat(_) { none } else { later.first.point() }
       }
   }
 }
@@ -158,36 +164,33 @@ pub spec fn Joint.carries_on(self, earlier: Stretch, later: Stretch, kind: Kind)
 // that swings to it, or the point where the line had started stays, as the hinge of a new one.
 pub spec fn Joint.reaches_back(self, earlier: Stretch, later: Stretch, kind: Kind) -> Bool {
   back_door = @stretch.back_door else return false
+  has_swung = @later_start is none and later.back_door is some(was) and back_door.widens(was)
+  is_new = @later_start == later.unless_lone(later.first.point())
+    and later.first.point() == back_door.hinge()
+    and kind == :analog(back_door.tolerance())
+    and back_door.protects(back_door.tip())
   earlier.first == earlier.last
     and earlier.first.point() == back_door.tip()
-    and @keep == back_door.tip()
+    and @earlier_end is none
     and @stretch.compressor == later.compressor
-    and match @drop {
-      some(time) =>
-        time == later.first.time and later.back_door is some(was) and back_door.widens(was)
-      none => later.first.point() == back_door.hinge()
-        and kind == :analog(back_door.tolerance())
-        and back_door.protects(back_door.tip())
-    }
+    and (has_swung or is_new)
 }
 
 // Whether a joint keeps both lines' near ends, and swings no door.
 pub spec fn Joint.keeps_both_ends(self, earlier: Stretch, later: Stretch) -> Bool {
-  @keep == earlier.last.point()
-    and @drop is none
+  @earlier_end == earlier.unless_lone(earlier.last.point())
+    and @later_start == later.unless_lone(later.first.point())
     and @stretch.back_door == earlier.back_door
     and @stretch.compressor == later.compressor
 }
 
-// Whether `after` is `before` with rows for the joint's `keep` and the later stretch's first point,
-// except for one that's dropped, or is an end of the joined stretch.
+// Whether `after` is `before` with a row for each of the joint's points, and none for the later
+// stretch's first unless it's one of those.
 pub spec fn Joint.turns(self, later: Stretch, before: Points, after: Points, id: Size) -> Bool {
   every time: Time {
-    if @drop == time {
-      after.row((id, time)) is none
-    } else if later.first.time == time {
-      after.row((id, time)) == later.stored_at(before, id, time)
-    } else if @keep is some(point) and point.time == time and @stretch.first.time < time {
+    if later.first.time == time {
+      after.row((id, time)) == @later_start?.value
+    } else if @earlier_end is some(point) and point.time == time {
       after.row((id, time)) == point.value
     } else {
       after.row((id, time)) == before.row((id, time))

@@ -13,7 +13,7 @@ import ./signals { Definition, Kind }
 import ./signposts { Scars }
 import ./timeline { Timeline, is_vacant }
 import ./tolerances { Span, Tuned }
-import ./units { Time, Value }
+import ./units { Time, Tolerance, Value }
 
 pub type Stretch {
   pub readonly first: Sample,
@@ -37,9 +37,19 @@ pub fn Stretch.new(sample: Sample) -> Stretch {
   }
 }
 
-// Two stretches made into one, and which points at the seam that keeps or drops. The earlier one's
-// last sample is only kept if it's `keep`, and the later one's first stays unless it's `drop`.
-pub data Joint { stretch: Stretch, keep: Point? = none, drop: Time? = none }
+// The first and last points of a stretch's line. A lone sample has no line, and nor has a stretch
+// that isn't good.
+pub fn Stretch.line_start(self) -> Point? {
+  if @first == @last { none } else { @first.point() }
+}
+
+fn Stretch.line_end(self) -> Point? {
+  if @first == @last { none } else { @last.point() }
+}
+
+// Two stretches made into one. The end of the earlier line and the start of the later are now
+// inside it, so each is either dropped or stored for good. These are the ones to store.
+pub data Joint { stretch: Stretch, earlier_end: Point? = none, later_start: Point? = none }
 
 // Which way a line is growing: `:backward` if the later of two stretches was there first.
 pub type Growth = forward | backward
@@ -74,8 +84,8 @@ pub fn Stretch.join(
 
   // **Repairs.** A kept point is only dropped once it turns out that a switch didn't change there,
   // or that an analog line can swing back past it.
-  claim if result is some(joint) and joint.drop is some(time) {
-    time == later.first.time and match definition.kind {
+  claim if result is some(joint) and joint.later_start != later.unless_lone(later.first.point()) {
+    joint.later_start is none and match definition.kind {
       :switch => later.first.reading == @last.reading
       :analog(_) => joint.reaches_back(self, later, tuned_kind)
     }
@@ -95,31 +105,45 @@ pub fn Stretch.join(
   // A later stretch that was there first has a row, which will be removed.
   scars = if growth is :backward { @scars.join(later.scars, later.first.time) } else { @scars }
   stretch = Stretch { ..later, first: @first, back_door: @back_door, scars }
-  seam = later.first.point() else return Joint { stretch }
-  var compressor = @compressor else panic("both stretches are good")
+  if @last.reading is not :good(_) { return Joint { stretch } }
 
   // No door swings across a change, so each has one tolerance for all of its samples.
-  if not span.has(@last.time) or not span.has(seam.time) {
-    return Joint { stretch, keep: compressor.tip() }
+  if not span.has(@last.time) or not span.has(later.first.time) {
+    return Joint { stretch, earlier_end: @line_end(), later_start: later.line_start() }
   }
 
   kind = definition.kind.tuned_to(span.change.tolerance)
   if growth is :backward and @first == @last and kind is :analog(tolerance) {
-    start = compressor.tip()
-    swung = later.back_door?.swing_to(start)
-    return Joint {
-      stretch: Stretch { ..stretch, back_door: swung else BackDoor(tolerance, start, seam) },
-      keep: start,
-      drop: if swung is none { none } else { seam.time },
-    }
+    reach_back(self, later, stretch, tolerance)
+  } else {
+    carry_on(self, later, stretch, kind)
   }
+}
 
-  keep = compressor.add(kind, seam)
+// Gives the later stretch's first sample to the earlier one's compressor.
+fn carry_on(earlier: Stretch, later: Stretch, joined: Stretch, kind: Kind) -> Joint {
+  var compressor = earlier.compressor else panic("both stretches are good")
+  seam = later.first.point() else panic("both stretches are good")
+  is_end_kept = compressor.add(kind, seam) is not none
+  earlier_end = if is_end_kept { earlier.line_end() } else { none }
   if later.first == later.last {
-    return Joint { stretch: Stretch { ..stretch, compressor }, keep }
+    return Joint { stretch: Stretch { ..joined, compressor }, earlier_end }
   }
 
   // The later stretch's samples were measured against a line from the seam, and are gone. So an
   // analog signal has to keep the seam even if there's no bend there.
-  Joint { stretch, keep, drop: if compressor is :repeat(_) { seam.time } else { none } }
+  later_start = if compressor is :repeat(_) { none } else { some(seam) }
+  Joint { stretch: joined, earlier_end, later_start }
+}
+
+// Swings the later stretch's back door to a lone sample, or else opens a new one at the seam.
+fn reach_back(lone: Stretch, later: Stretch, joined: Stretch, tolerance: Tolerance) -> Joint {
+  start = lone.first.point() else panic("both stretches are good")
+  if later.back_door?.swing_to(start) is some(swung) {
+    return Joint { stretch: Stretch { ..joined, back_door: swung } }
+  }
+
+  seam = later.first.point() else panic("both stretches are good")
+  back_door = BackDoor(tolerance, start, seam)
+  Joint { stretch: Stretch { ..joined, back_door }, later_start: later.line_start() }
 }

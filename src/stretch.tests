@@ -33,6 +33,6 @@ test "a line breaks at a missing number, a restart, a silence or a change of qua
 
 test "a switch keeps the point where it resumed only if that was a change" {
   later = joined(pump, Stretch(sample(2, :good(1))), Stretch(sample(3, :good(1)))).stretch
-  expect joined(pump, Stretch(sample(1, :good(1))), later).drop == 20
-  expect joined(pump, Stretch(sample(1, :good(0))), later).drop is none
+  expect joined(pump, Stretch(sample(1, :good(1))), later).later_start is none
+  expect joined(pump, Stretch(sample(1, :good(0))), later).later_start == later.first.point()
 }

@@ -55,7 +55,7 @@ proof fn joined_redraws_earlier(repair: Repair, sample: Point) {
       and signal.kind_at(sample.time) == :analog(door.tolerance)
       and door.protects(sample)
       and later.first.point() is some(seam) {
-    if joint.keep is some(tip) {
+    if joint.earlier_end is some(tip) {
       prove if sample.time < tip.time {
         joint.stretch.is_spanned(after, signal, door.hinge, tip, sample)
       }
@@ -81,7 +81,7 @@ proof fn joined_redraws_later(repair: Repair, sample: Point) {
   if later.back_door is some(back_door)
       and signal.kind_at(sample.time) == :analog(back_door.tolerance())
       and back_door.protects(sample)
-      and joint.drop is none {
+      and joint.later_start is not none {
     back_protected_is_near(back_door, sample)
     prove if back_door.tip().time < sample.time {
       joint.stretch.is_spanned(after, signal, back_door.tip(), back_door.hinge(), sample)
