@@ -4,6 +4,7 @@ part layout, reading, searching, proofs/history
 
 import server/store
 import ./compressor { redrawn_within_tolerance }
+import ./older_data
 import ./samples { Outcome, Reading, Sample }
 import ./segment { Point }
 import ./signals { Change, Signal }
@@ -202,7 +203,7 @@ fn History.join(
   if joint.later_start is some(point) {
     @points.put((signal.id, point.time), point.value)
   } else if later.line_start() is some(dropped) {
-    @points.remove((signal.id, dropped.time))  // It only has a row if an older build wrote it.
+    older_data.remove_first_row(edit @points, signal.id, dropped)
   }
 
   spec repair = Repair {

@@ -9,9 +9,9 @@ fn sample(number: Number, reading: Reading) -> Sample {
   Sample { boot: 1, number, time: number * 2, reading }
 }
 
-fn History.read_afresh(self, signal: Signal, time: Time) -> Reading? {
+pub fn read_afresh(history: History, signal: Signal, time: Time) -> Reading? {
   var cursor = Cursor()
-  @reading_at(signal, time, edit cursor)
+  history.reading_at(signal, time, edit cursor)
 }
 
 test "a cursor changes no reading, wherever it last was" (seed: u32) {
@@ -20,7 +20,7 @@ test "a cursor changes no reading, wherever it last was" (seed: u32) {
   for _ in 0..50 {
     time = rng.below(run.end)
     expect run.history.reading_at(run.signal, time, edit cursor)
-      == run.history.read_afresh(run.signal, time)
+      == read_afresh(run.history, run.signal, time)
   }
 }
 
@@ -28,7 +28,7 @@ test "every sample is redrawn within its tolerance, in any order of arrival" (se
   (kind, tolerance) = each((Kind.analog(0), 0), (Kind.analog(4), 4), (Kind.switch, 0))
   run = plant.run(seed, kind)
   for received in run.received {
-    drawn = run.history.read_afresh(run.signal, received.time)
+    drawn = read_afresh(run.history, run.signal, received.time)
     match received.reading {
       :good(value) => expect drawn is some(:good(near)) and (near - value).abs() <= tolerance
       else => expect drawn == received.reading
@@ -40,7 +40,7 @@ test "a line is drawn between good neighbors, and nowhere else" (seed: u32) {
   run = plant.run(seed, each(Kind.analog(4), Kind.switch))
   for time in 0..=run.end {
     if run.received.any(received => received.time == time) { continue }
-    is_drawn = run.history.read_afresh(run.signal, time) is some(:good(_))
+    is_drawn = read_afresh(run.history, run.signal, time) is some(:good(_))
     expect is_drawn == run.has_line(time, time)
   }
 }
@@ -48,7 +48,7 @@ test "a line is drawn between good neighbors, and nowhere else" (seed: u32) {
 test "a switch holds its value until the very time of its next change" (seed: u32) {
   run = plant.run(seed, :switch)
   for time in 0..=run.end {
-    drawn = run.history.read_afresh(run.signal, time) else continue
+    drawn = read_afresh(run.history, run.signal, time) else continue
     expect run.received.last_where(received => received.time <= time)?.reading == drawn
   }
 }
@@ -72,7 +72,7 @@ test "a sample that contradicts the history is refused, and changes nothing" {
     Sample { ..sample(9, :bad), time: 16 },
   )
   expect history.add(signal, stranger) == :conflicting
-  expect history.read_afresh(signal, 6) == :good(10) and history.read_afresh(signal, 14) == :bad
+  expect read_afresh(history, signal, 6) == :good(10) and read_afresh(history, signal, 14) == :bad
 }
 
 test "one sample from the far future doesn't shut out the present" {
@@ -83,7 +83,7 @@ test "one sample from the far future doesn't shut out the present" {
     expect history.add(signal, sample(number, :good(7))) == :added
   }
 
-  expect history.read_afresh(signal, 5) == :good(7) and history.read_afresh(signal, 7) is none
+  expect read_afresh(history, signal, 5) == :good(7) and read_afresh(history, signal, 7) is none
 }
 
 test "a switch keeps the same points in any order of arrival" (seed: u32) {
@@ -110,7 +110,7 @@ test "a switch keeps the same points in any order of arrival" (seed: u32) {
 
 type SmallTolerance = Int where 0 <= it <= 12
 
-fn kept_points(history: History, signal: Signal) -> List<Point> {
+pub fn kept_points(history: History, signal: Signal) -> List<Point> {
   var kept = List<Point>()
   history.visit_points(signal, Period { from: 0, to: units.max_time }, (point, _) => {
     kept.push(point)
@@ -198,7 +198,7 @@ fn expect_events_as_modeled(take history: History, kind: Kind, events: [Event]) 
   }
 
   for time in 0..end + 2 {
-    expect history.read_afresh(signal, time) == expected.reading_at(time)
+    expect read_afresh(history, signal, time) == expected.reading_at(time)
   }
 }
 
@@ -279,26 +279,13 @@ test "a sample at the end of time rules out every change, but only for its own s
   expect history.retune(signal_of(:analog(1), each(0, 2)), last)
 }
 
-// Samples that are late, or newest first, or contradicted, with changes among them.
-fn eventful(edit rng: random.Rng, kind: Kind) -> List<Event> {
-  sent = plant.generate(edit rng, kind)
-  var arrivals = if rng.below(2) == 0 {
-    plant.transmit(edit rng, sent)
-  } else {
-    plant.spread(edit rng, sent)
-  }
-
-  if rng.below(2) == 0 { arrivals = plant.contradict(edit rng, arrivals) }
-  plant.retune(edit rng, arrivals)
-}
-
 test "samples and changes, in any order, leave the model's verdicts, points and curve" (
   seed: u32,
   tolerance: SmallTolerance,
 ) {
   kind = Kind.analog(tolerance)
   var rng = random.new(seed)
-  events = eventful(edit rng, kind)
+  events = plant.eventful(edit rng, kind)
   expect_events_as_modeled(plant.surroundings(edit rng, kind), kind, events)
 }
 
@@ -306,7 +293,7 @@ test "samples and changes, in any order, leave the model's verdicts, points and 
 test "no row of points is ever removed, in any order of arrival" (seed: u32) {
   kind = each(Kind.analog(4), Kind.switch)
   var rng = random.new(seed), history = History()
-  for event in eventful(edit rng, kind) {
+  for event in plant.eventful(edit rng, kind) {
     :sample(arrival) = event else continue
     before = history.points.all().keys()
     _ = history.add(signal_of(kind), arrival)
@@ -314,27 +301,12 @@ test "no row of points is ever removed, in any order of arrival" (seed: u32) {
   }
 }
 
-// Older builds gave each line's first point a row.
-fn History.store_first_points(edit self) {
-  for ((id, time), stretch) in @stretches.all().to_list() {
+// Makes this like older data, where each line's first point has a row.
+pub fn store_first_points(edit history: History) {
+  for ((id, time), stretch) in history.stretches.all().to_list() {
     if stretch.first != stretch.last and stretch.first.point() is some(first) {
-      @points.put((id, time), first.value)
+      history.points.put((id, time), first.value)
     }
-  }
-}
-
-test "a history that an older build began goes on as the model says" (seed: u32) {
-  kind = each(Kind.analog(4), Kind.switch)
-  signal = signal_of(kind)
-  var rng = random.new(seed), history = History(), expected = Model(kind)
-  events = eventful(edit rng, kind)
-  upgrade = rng.below(events.size)
-  for i, event in events {
-    if i == upgrade { history.store_first_points() }
-    :sample(arrival) = event else continue
-    expect history.add(signal, arrival) == expected.add(arrival)
-    expect kept_points(history, signal) == expected.lines().flat_map(line => line)
-    expect history.read_afresh(signal, arrival.time + 1) == expected.reading_at(arrival.time + 1)
   }
 }
 
@@ -345,7 +317,7 @@ test "each sample stays within the tolerance that it arrived under, which never 
 ) {
   signal = signal_of(:analog(tolerance))
   var rng = random.new(seed), history = History(), promised = List<(Point, Change)>()
-  for event in eventful(edit rng, signal.definition.kind) {
+  for event in plant.eventful(edit rng, signal.definition.kind) {
     match event {
       :change(change) => _ = history.retune(signal, change)
       :sample(arrival) => if history.add(signal, arrival) is :added
@@ -357,7 +329,7 @@ test "each sample stays within the tolerance that it arrived under, which never 
 
   for (point, change) in promised {
     expect history.tolerances.span_at(signal, point.time).change == change
-    expect history.read_afresh(signal, point.time) is some(:good(drawn))
+    expect read_afresh(history, signal, point.time) is some(:good(drawn))
       and (drawn - point.value).abs() <= change.tolerance
   }
 }
@@ -371,5 +343,5 @@ test "a change keeps the samples on either side, even if it leaves the tolerance
   }
 
   expect kept_points(history, signal).map(point => point.time / 2) == [1, 3, 4, 6]
-  expect history.read_afresh(signal, 7) == :good(0)
+  expect read_afresh(history, signal, 7) == :good(0)
 }

@@ -56,8 +56,8 @@ spec fn Stretch.starts_with(self, back_door: BackDoor, points: Points, signal: T
     and is_vacant(points, signal.id, @first.time, back_door.hinge().time - 1)
 }
 
-// Whether the stretch's compressor goes on from its last stored point, and its ends have no rows,
-// though an older build may have left one for the first. A stretch that isn't good has no points.
+// Whether the stretch's compressor goes on from its last stored point, and its ends have no rows
+// but what older data allows. A stretch that isn't good has no points.
 pub spec fn Stretch.fits(self, points: Points, signal: Tuned) -> Bool {
   (id, kind) = (signal.id, signal.kind_at(@last.time))
   if @first.number > @last.number { return false }
@@ -65,10 +65,7 @@ pub spec fn Stretch.fits(self, points: Points, signal: Tuned) -> Bool {
   compressor = @compressor else return is_vacant(points, id, @first.time - 1, @last.time)
   if points.row((id, @last.time)) is not none { return false }
   if @first == @last { return compressor is :needed(_) }
-
-  if points.row((id, @first.time)) is some(value) and @first.reading != :good(value) {
-    return false
-  }
+  if not older_data.allows_first_row(points, id, @first) { return false }
 
   @first.time < @last.time and match compressor {
     :needed(_) => true

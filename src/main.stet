@@ -7,10 +7,10 @@ import net
 import system
 import tasks
 import server/listener
-import server/rules
 import server/saved_state
 import server/saved_state_disk
 import ./intake
+import ./older_data
 import ./state { database }
 import ./talk
 
@@ -18,17 +18,6 @@ data Options is cli.Cli {
   controllers: net.Address,  // where controllers send samples, over UDP
   engineers: net.Address,    // where engineers connect, over TCP
   data: cli.File?,           // the folder that holds the signals (data by default)
-}
-
-// The rows that an older build removed have no signposts, and would slow searches for up to a day,
-// until the store erased them by itself. So the first start does that.
-fn upgrade() {
-  if database.state().is_upgraded { return }
-  if database.state().signals.size() > 0 {
-    database.erase_removed_data() catch e { Log.line("can't erase removed rows: {e}") }
-  }
-
-  database.change(rules.no_caller(), (state, _) => { state.is_upgraded = true })
 }
 
 fn serve(options: Options) {
@@ -51,7 +40,7 @@ fn main() {
   folder: Path = options.data?.path() else "data"
   with saved_state.Store = saved_state_disk.open_in(database, folder) {
     database.upkeep().run(() => {
-      upgrade()
+      older_data.upgrade()
       serve(options)
     })
   }

@@ -4,11 +4,6 @@ import tasks
 import server/scenarios {
   checkpoint, power_loss, send_sigterm, set_disk_fault, start, udp_connect_to, wait, write_bytes,
 }
-import server/store
-import ./queries
-import ./requests
-import ./samples { Sample }
-import ./signals { Definition }
 
 with scenarios
 
@@ -651,23 +646,6 @@ test "when UNDEFINEs race with a first sample, just one wins, and an added sampl
 }
 
 // ## Late samples
-
-test "the first start on an older build's data marks it as upgraded, and loses nothing" {
-  with saved_state.Store = saved_state_disk.open_in(database, "older") {
-    database.change(rules.no_caller(), (older, _) => {
-      older.define("pump", Definition { kind: :switch, max_silence: 60 })
-      for number in [1, 3, 2] {
-        _ = older.add("pump", Sample { boot: 1, number, time: number, reading: :good(1) })
-      }
-    })
-
-    upgrade()
-    expect database.state().is_upgraded
-    :query(query) = requests.parse("POINTS pump 0 1") else panic("it's a query")
-    expect store.read_state(database.state(), upgraded => queries.answer(upgraded, query))
-      == "OK 2\n0.000001 0.000001 start\n0.000003 0.000001 joined"
-  }
-}
 
 test "gaps that close on either side of a restart leave one line" {
   with_server(() => {

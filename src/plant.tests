@@ -117,6 +117,15 @@ pub fn retune(edit rng: random.Rng, arrivals: [Sample]) -> List<Event> {
   events
 }
 
+// Samples that are late, or newest first, or contradicted, with changes among them.
+pub fn eventful(edit rng: random.Rng, kind: Kind) -> List<Event> {
+  sent = generate(edit rng, kind)
+  var arrivals = if rng.below(2) == 0 { transmit(edit rng, sent) } else { spread(edit rng, sent) }
+
+  if rng.below(2) == 0 { arrivals = contradict(edit rng, arrivals) }
+  retune(edit rng, arrivals)
+}
+
 // A history of just the signals on either side, which mustn't show through.
 pub fn surroundings(edit rng: random.Rng, kind: Kind, scale: Int = 1) -> History {
   var history = History()

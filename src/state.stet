@@ -13,8 +13,7 @@ pub type State {
   pub readonly history: History = History(),
   // How many definitions `undefine` has taken back. Their ids are never given again.
   undefined_count: Size = 0,
-  // Whether a build that has signposts has started on this data. Older builds would misread its
-  // lines, whose first points have no rows, and this field makes them refuse it.
+  // Whether `older_data.upgrade` has run on this folder.
   pub is_upgraded: Bool = false,
 }
 

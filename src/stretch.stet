@@ -7,6 +7,7 @@ import server/store
 import ./back_door { BackDoor, back_protected_is_near }
 import ./compressor { Compressor, is_between }
 import ./door { Door, protected_is_near }
+import ./older_data
 import ./samples { Sample, gap_between }
 import ./segment { Point, is_near }
 import ./signals { Definition, Kind }
