@@ -109,75 +109,51 @@ pub fn History.add(edit self, signal: Signal, sample: Sample) -> Outcome {
       and recent.spans(sample.time)
   }
 
-  span = @tolerances.turn_to(signal, sample.time)
-  proof if was_sound { span_is_followed(@tuned(signal), span) }
-  leg = @signposts.turn_to(signal, sample.time)
-  earlier = @stretch_through(signal, sample.time, leg)
-  if earlier is some(around) and sample.time <= around.last.time {
-    // No other stretch spans that time, so whatever is recorded there is in this one.
-    prove every first: Sample {
-      if was_sound and before.records(signal, first) and first.time == sample.time {
-        around.records(@points, @tuned(signal), first)
-      }
-    }
-
-    @remember(signal, around)
-    var recent_segment = @recent_segments.get(signal.id) else all_time
-    is_repeat = @accounts_for(signal, span, around, sample, edit recent_segment)
-    @recent_segments.put(signal.id, recent_segment)
-    return if is_repeat { :repeated } else { :conflicting }
+  // A sample never alters a time that's already covered.
+  place = @turn_to(signal, sample.time)
+  if place.earlier is some(around) and sample.time <= around.last.time {
+    return @judge(signal, place, around, sample)
   }
 
-  // The sample is in a gap, so no point lies between it and the stretch before.
-  prove if was_sound { not before.covers(signal, sample.time) }
-  prove if was_sound {
-    is_vacant(
-      @points,
-      signal.id,
-      if earlier is some(previous) { previous.last.time } else { -1 },
-      sample.time,
-    )
-  }
-
-  var stretch = Stretch(sample)
-  prove if was_sound {
-    stretch.fits(@points, @tuned(signal)) and stretch.records(@points, @tuned(signal), sample)
-  }
-
-  if earlier is some(neighbor)
-      and @join(signal, span, neighbor, stretch, :forward) is some(joined) {
-    stretch = joined
-  }
-
-  prove if was_sound {
-    stretch.fits(@points, @tuned(signal)) and stretch.records(@points, @tuned(signal), sample)
-  }
-
-  later = @stretch_after(signal, sample.time)
-
-  // The first join only touched points before the sample.
-  proof if was_sound and later is some(neighbor) {
-    stretch_is_undisturbed(neighbor, before.points, @points, @tuned(signal))
-    prove is_vacant(@points, signal.id, sample.time, neighbor.first.time - 1)
-  }
-
-  if later is some(neighbor) and @join(signal, span, stretch, neighbor, :backward) is some(joined) {
-    @stretches.remove((signal.id, neighbor.first.time))
-    covered = Period { from: joined.first.time, to: joined.last.time }
-    @signposts.update(signal, leg, covered, joined.scars, [stretch.scars, neighbor.scars])
-    stretch = joined
-  }
-
+  // Any other starts as a stretch of its own, and joins its neighbor on either side, if it has one.
+  var stretch = @join_earlier(signal, place, sample)
+  proof if was_sound { later_is_undisturbed(before, self, signal, sample.time) }
+  stretch = @join_later(signal, place, stretch)
   @stretches.put((signal.id, stretch.first.time), stretch)
   @remember(signal, stretch)
-  prove if before.is_orderly() { @is_orderly() }
   proof if was_sound { merge_loses_nothing(before, self, signal, stretch) }
   :added
 }
 
-fn History.remember(edit self, signal: Signal, stretch: Stretch) {
-  start = stretch.first.time
-  if @recent_stretches.get(signal.id) != start { @recent_stretches.put(signal.id, start) }
+// Returns the stretch that now ends with the sample, for the caller to save.
+fn History.join_earlier(edit self, signal: Signal, place: Place, sample: Sample) -> Stretch {
+  claim if (old self).is_gap(signal, place, sample.time) {
+    result.fits(@points, @tuned(signal)) and result.records(@points, @tuned(signal), sample)
+  }
+
+  claim every time: Time {
+    if time > sample.time {
+      @points.row((signal.id, time)) == (old @points).row((signal.id, time))
+    }
+  }
+
+  alone = Stretch(sample)
+  earlier = place.earlier else return alone
+  prove if @is_gap(signal, place, sample.time) {
+    alone.fits(@points, @tuned(signal)) and alone.records(@points, @tuned(signal), sample)
+  }
+
+  @join(signal, place.span, earlier, alone, :forward) else alone
+}
+
+// If the next stretch joins this one, its row is removed. Returns the stretch to save.
+fn History.join_later(edit self, signal: Signal, place: Place, stretch: Stretch) -> Stretch {
+  later = @stretch_after(signal, stretch.last.time) else return stretch
+  joined = @join(signal, place.span, stretch, later, :backward) else return stretch
+  @stretches.remove((signal.id, later.first.time))
+  covered = Period { from: joined.first.time, to: joined.last.time }
+  @signposts.update(signal, place.leg, covered, joined.scars, [stretch.scars, later.scars])
+  joined
 }
 
 // If two stretches join, this updates their points, and returns the stretch for the caller to save.
@@ -219,23 +195,29 @@ fn History.join(
   joint.stretch
 }
 
-// The original may have been dropped, so a repeat can't be compared with it. It passes for one
-// if its number has been seen, and it agrees with the curve.
-fn History.accounts_for(
-  self,
+// Tells a repeat from a conflict, for a sample whose time is in `stretch`. The original may be
+// gone, so it passes for a repeat if its number has been seen, and it agrees with the curve.
+fn History.judge(
+  edit self,
   signal: Signal,
-  span: Span,
+  place: Place,
   stretch: Stretch,
   sample: Sample,
-  edit recent_segment: Period,
-) -> Bool {
-  if sample.boot != stretch.first.boot { return false }
-  if sample.number < stretch.first.number or sample.number > stretch.last.number { return false }
+) -> Outcome {
+  @remember(signal, stretch)
+  was_seen = sample.boot == stretch.first.boot
+    and stretch.first.number <= sample.number <= stretch.last.number
+  if not was_seen { return :conflicting }
 
-  match (@reading_in(signal, stretch, sample.time, edit recent_segment), sample.reading) {
-    (:good(drawn), :good(value)) => (drawn - value).abs() <= span.change.tolerance
-    (recorded, reading) => recorded == reading
+  var recent_segment = @recent_segments.get(signal.id) else all_time
+  recorded = @reading_in(signal, stretch, sample.time, edit recent_segment)
+  @recent_segments.put(signal.id, recent_segment)
+  agrees = match (recorded, sample.reading) {
+    (:good(drawn), :good(value)) => (drawn - value).abs() <= place.span.change.tolerance
+    else => recorded == sample.reading
   }
+
+  if agrees { :repeated } else { :conflicting }
 }
 
 // Returns false, and changes nothing, if the change comes too late for a sample that's recorded.

@@ -156,3 +156,13 @@ pub spec fn History.is_unused(self, id: Size) -> Bool {
     and is_vacant(@points, id, -1, units.max_time)
     and @tolerances.is_unused(id)
 }
+
+// Whether a time's place is ready for a sample: it's after the earlier stretch, with no point
+// since.
+spec fn History.is_gap(self, signal: Signal, place: Place, time: Time) -> Bool {
+  end = place.earlier?.last.time else -1
+  end < time
+    and is_vacant(@points, signal.id, end, time)
+    and @tuned(signal).follows(place.span)
+    and if place.earlier is some(earlier) { earlier.fits(@points, @tuned(signal)) }
+}

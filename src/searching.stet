@@ -1,6 +1,42 @@
 // Finds the stretch or the kept point that's nearest to a time.
 part of history
 
+// ## A sample's place
+
+// All that it takes to add a sample at one time.
+data Place {
+  earlier: Stretch?,  // the latest stretch that doesn't start after it
+  span: Span,
+  leg: Leg,
+}
+
+// Finds a time's place, and remembers its span and its leg for the signal's next sample.
+fn History.turn_to(edit self, signal: Signal, time: Time) -> Place {
+  spec was_sound = (old self).is_sound(signal)
+  claim if was_sound { @tuned(signal).follows(result.span) }
+
+  // If a stretch spans that time then no other does, so whatever is recorded there is in that one.
+  claim every sample: Sample {
+    if was_sound and (old self).records(signal, sample) and sample.time == time {
+      result.earlier is some(around) and around.records(@points, @tuned(signal), sample)
+    }
+  }
+
+  claim if was_sound and (result.earlier?.last.time else -1) < time {
+    not (old self).covers(signal, time) and @is_gap(signal, result, time)
+  }
+
+  span = @tolerances.turn_to(signal, time)
+  proof if was_sound { span_is_followed(@tuned(signal), span) }
+  leg = @signposts.turn_to(signal, time)
+  Place { earlier: @stretch_through(signal, time, leg), span, leg }
+}
+
+fn History.remember(edit self, signal: Signal, stretch: Stretch) {
+  start = stretch.first.time
+  if @recent_stretches.get(signal.id) != start { @recent_stretches.put(signal.id, start) }
+}
+
 // ## Stretches
 
 // The stretch that the signal's last sample fell in, which is quicker to find than any other.

@@ -55,6 +55,32 @@ proof fn merge_loses_nothing(before: History, after: History, signal: Signal, st
   }
 }
 
+// Joining a sample to the stretch before it leaves the one after it ready to be joined too.
+proof fn later_is_undisturbed(before: History, after: History, signal: Signal, time: Time) {
+  require before.is_sound(signal), not before.covers(signal, time)
+  require every other: Time {
+    if other > time {
+      after.points.row((signal.id, other)) == before.points.row((signal.id, other))
+    }
+  }
+
+  claim every later: Stretch {
+    if before.has(signal, later)
+        and time < later.first.time
+        and is_vacant(before.stretches, signal.id, time, later.first.time - 1) {
+      later.fits(after.points, before.tuned(signal))
+        and is_vacant(after.points, signal.id, time, later.first.time - 1)
+        and every sample: Sample {
+          if later.records(before.points, before.tuned(signal), sample) {
+            later.records(after.points, before.tuned(signal), sample)
+          }
+        }
+    }
+  } by {
+    stretch_is_undisturbed(later, before.points, after.points, before.tuned(signal))
+  }
+}
+
 // A signal depends only on its own rows, and on no change that's later than all of its samples.
 proof fn signal_is_undisturbed(before: History, after: History, signal: Signal) {
   require before.is_sound(signal), after.is_orderly(), after.agrees_on(before, signal.id)
