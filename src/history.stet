@@ -121,6 +121,9 @@ pub fn History.add(edit self, signal: Signal, sample: Sample) -> Outcome {
   stretch = @join_later(signal, place, stretch)
   @stretches.put((signal.id, stretch.first.time), stretch)
   @remember(signal, stretch)
+
+  // The joined stretch overlaps no other, and records all that its parts did.
+  prove if before.is_orderly() { @is_orderly() }
   proof if was_sound { merge_loses_nothing(before, self, signal, stretch) }
   :added
 }
