@@ -154,7 +154,7 @@ The numbers are those of the rules in NOTES.md. An *added* sample is one that's 
 - **They assume that the data folder began empty,** and that only this program has written to it. Nothing checks that the rows in an existing one fit together.
 
 **Only tested:**
-- That no more points are kept than need be (7), which ones a repair keeps, and that those beside a change of tolerance are kept (9). Generated samples are lost, repeated, delayed and contradicted, with changes of tolerance among them, and after each one the history is compared with a model that remembers them all (src/model.tests).
+- That no more points are kept than need be (7), which ones a repair keeps, and that those beside a change of tolerance are kept (9). Generated samples are lost, repeated, delayed and contradicted, with changes of tolerance among them, and after each one the history is compared with a model that remembers them all (src/testing/model.tests).
 - That a backlog that comes newest first keeps only its bends, however it's cut into batches (8), and that the order in which a batch's samples are added doesn't change which are refused (src/intake.tests).
 - Against that model too: an analog curve's values between its samples, and whether a refused sample is a repeat or a conflict, where the proofs leave that open (5).
 - POINTS, GAPS, CURVE, AVERAGE and TOLERANCES, against the model, over generated periods and in small pages. AVERAGE is also compared with the samples' own average, and GAPS with CURVE (12). Of these, only TOLERANCES is given generated changes of tolerance.

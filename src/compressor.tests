@@ -1,7 +1,7 @@
-import ./slow
+import ./testing/model_compressor
 
 type Small = Int where -8 <= it <= 8
-type SmallTolerance = Int where 0 <= it <= 4
+type TightTolerance = Int where 0 <= it <= 4
 type Pause = Int where 1 <= it <= 5
 
 fn series(values: [Int]) -> List<Point> {
@@ -28,7 +28,7 @@ test "a switch keeps its ends and its changes, and nothing else" (states: List<B
 }
 
 test "a point is kept exactly when a line past it would stray" (
-  tolerance: SmallTolerance,
+  tolerance: TightTolerance,
   moves: List<(Pause, Small)>,
 ) {
   var samples = List<Point>(), time = 0, value = 0
@@ -38,5 +38,5 @@ test "a point is kept exactly when a line past it would stray" (
     samples.push(Point { time, value })
   }
 
-  expect compress(:analog(tolerance), samples) == slow.compress(tolerance, samples)
+  expect compress(:analog(tolerance), samples) == model_compressor.compress(tolerance, samples)
 }

@@ -1,9 +1,9 @@
 import random
-import ./model { Model }
-import ./plant { Event, signal_of }
 import ./samples { Number }
 import ./signals { Kind }
-import ./slow
+import ./testing/model { Model }
+import ./testing/model_compressor
+import ./testing/plant { Event, SmallTolerance, signal_of }
 
 fn sample(number: Number, reading: Reading) -> Sample {
   Sample { boot: 1, number, time: number * 2, reading }
@@ -108,8 +108,6 @@ test "a switch keeps the same points in any order of arrival" (seed: u32) {
   expect kept == expected
 }
 
-type SmallTolerance = Int where 0 <= it <= 12
-
 pub fn kept_points(history: History, signal: Signal) -> List<Point> {
   var kept = List<Point>()
   history.visit_points(signal, Period { from: 0, to: units.max_time }, (point, _) => {
@@ -135,12 +133,12 @@ test "while samples come in order, a point is kept only if a line past it would 
     expect history.add(signal_of(kind), sent[rng.below(i + 1)]) == :repeated
 
     point = next.point() else continue
-    goes_on = i > 0 and sent[i - 1].reading is :good(_) and plant.are_neighbors(sent[i - 1], next)
+    goes_on = i > 0 and plant.are_neighbors(sent[i - 1], next)
     if goes_on { lines[lines.size - 1].push(point) } else { lines.push([point]) }
   }
 
   expect kept_points(history, signal_of(kind))
-    == lines.flat_map(line => slow.compress(tolerance, line))
+    == lines.flat_map(line => model_compressor.compress(tolerance, line))
 }
 
 // The numbers of the samples that a flat analog signal keeps, if they arrive in this order.

@@ -4,7 +4,8 @@ import ./requests
 import ./samples { Reading, Sample }
 import ./segment { Point }
 import ./signals { Change, Definition }
-import ./slow
+import ./testing/model_compressor
+import ./testing/plant { SmallTolerance }
 import ./units { format, one }
 
 fn state_with(definition: Str) -> State {
@@ -96,7 +97,6 @@ test "a flat line keeps the samples beside a change, and at most two more newest
 
 // ## Backlogs of any size, in batches of any size
 
-type SmallTolerance = Int where 0 <= it <= 12
 type Slope = Int where -5 <= it <= 5
 
 // A controller comes back after an outage. It sends its backlog newest first and its live samples
@@ -186,7 +186,7 @@ test "whatever its batches, a backlog keeps only the bends that are met from its
   now = samples[samples.size - 1].time
   ages = samples.reversed().map(sample => Point { ..sample, time: now - sample.time })
   expect kept_times(state)
-    == slow.compress(tolerance, ages).reversed().map(bend => format(now - bend.time))
+    == model_compressor.compress(tolerance, ages).reversed().map(bend => format(now - bend.time))
 }
 
 test "a backlog that comes oldest first behind a live sample keeps the bends met from its start" (
@@ -203,7 +203,8 @@ test "a backlog that comes oldest first behind a live sample keeps the bends met
   missed = lines[..lines.size - 1]
   for batch in missed.chunks(1 + rng.below(max(missed.size - 1, 1))) { send(edit state, batch) }
 
-  expect kept_times(state) == slow.compress(tolerance, samples).map(bend => format(bend.time))
+  expect kept_times(state)
+    == model_compressor.compress(tolerance, samples).map(bend => format(bend.time))
 }
 
 // ## The order within a batch

@@ -4,11 +4,11 @@ import server/saved_state_disk
 import server/scenarios
 import server/store
 import ./history { History, kept_points, read_afresh, store_first_points }
-import ./model { Model }
-import ./plant { signal_of }
 import ./queries
 import ./requests
 import ./signals { Definition, Kind }
+import ./testing/model { Model }
+import ./testing/plant { signal_of }
 
 test "the first start on an older build's data marks it as upgraded, and loses nothing"
     with scenarios {

@@ -1,9 +1,9 @@
 import random
 import ./batches
-import ./model { Model }
-import ./plant { Plant }
 import ./signals { Change, Definition, Kind }
-import ./slow
+import ./testing/model { Model }
+import ./testing/model_compressor
+import ./testing/plant { Plant, SmallTolerance }
 import ./units { one }
 
 fn add_lines(edit state: State, lines: [Str], boot: Int = 1) {
@@ -295,8 +295,6 @@ test "neither of SAVINGS's counts draws a line across a lost sample" {
   expect savings(state, "1000") == "OK kept 6 safe 4 estimate 4"
 }
 
-type SmallTolerance = Int where 0 <= it <= 12
-
 test "at a signal's own tolerance, the estimate is the safe count, over any period" (
   seed: u32,
   own: SmallTolerance,
@@ -327,7 +325,7 @@ fn kept_lines(run: Plant, period: Period) -> List<List<Point>> {
 fn passes_within(line: [Point], sample: Point, tolerance: Int) -> Bool {
   at = line.find_where(point => point.time >= sample.time) else return false
   if at == 0 { return line[0] == sample }
-  not slow.strays(line[at - 1], line[at], sample, tolerance)
+  not model_compressor.strays(line[at - 1], line[at], sample, tolerance)
 }
 
 test "SAVINGS thins each line by itself, and `safe` leaves every good sample within tolerance" (
@@ -341,7 +339,7 @@ test "SAVINGS thins each line by itself, and `safe` leaves every good sample wit
   run = plant.run(seed, :analog(own))
   period = each(Period { from: 0, to: run.end }, Period { from, to: Int(from) + length })
   lines = kept_lines(run, period)
-  safe_lines = lines.map(line => slow.compress(extra, line))
+  safe_lines = lines.map(line => model_compressor.compress(extra, line))
   for received in run.received {
     sample = received.point() else continue
     if period.from <= sample.time <= period.to {
@@ -351,7 +349,8 @@ test "SAVINGS thins each line by itself, and `safe` leaves every good sample wit
 
   kept = lines.sum(line => line.size)
   safe = safe_lines.sum(line => line.size)
-  estimate = lines.sum(line => slow.compress((asked * asked - own * own).isqrt(), line).size)
+  estimate =
+    lines.sum(line => model_compressor.compress((asked * asked - own * own).isqrt(), line).size)
   expect report_savings(run.history, run.signal, period, asked)
     == "OK kept {kept} safe {safe} estimate {estimate}"
 }
@@ -445,7 +444,7 @@ test "POINTS lists each point once, over any period and in pages of any size" (
 }
 
 fn expected_reason(earlier: Sample, later: Sample) -> Text? {
-  if plant.are_neighbors(earlier, later) {
+  if plant.have_no_gap(earlier, later) {
     return if earlier.quality() != later.quality() { "quality" } else { none }
   }
 
@@ -675,8 +674,8 @@ test "SAVINGS thins each part by its own tolerance, and `safe` leaves every samp
           safe_lines.push(part)
           estimate += 1
         } else {
-          safe_lines.push(slow.compress(asked - own, part))
-          estimate += slow.compress((asked * asked - own * own).isqrt(), part).size
+          safe_lines.push(model_compressor.compress(asked - own, part))
+          estimate += model_compressor.compress((asked * asked - own * own).isqrt(), part).size
         }
       }
 

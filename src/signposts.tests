@@ -1,7 +1,7 @@
 import random
 import ./history { History }
-import ./plant { signal_of }
 import ./samples { Sample }
+import ./testing/plant { signal_of }
 
 const end = 600
 

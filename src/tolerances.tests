@@ -1,4 +1,4 @@
-import ./plant { signal_of }
+import ./testing/plant { signal_of }
 
 type Few = Int where 0 <= it <= 5
 

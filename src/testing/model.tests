@@ -1,11 +1,11 @@
 // A slow, plain history of one signal, for tests to compare the real one with. It's written from
 // NOTES.md, and remembers every sample, so it has no doors, tables or aids to speed.
+import ../samples { Outcome, Reading, Sample }
+import ../segment { Point }
+import ../signals { Change, Kind }
+import ../units { Time }
+import ./model_compressor
 import ./plant { are_neighbors }
-import ./samples { Outcome, Reading, Sample }
-import ./segment { Point }
-import ./signals { Change, Kind }
-import ./slow
-import ./units { Time }
 
 pub type Model {
   kind: Kind,
@@ -34,12 +34,6 @@ pub fn Model.change_at(self, time: Time) -> Change {
   @changes.last_where(change => change.time <= time) else panic("there's one at time 0")
 }
 
-fn are_joined(earlier: Sample, later: Sample) -> Bool {
-  are_neighbors(earlier, later)
-    and ((earlier.reading, later.reading) is (:good(_), :good(_))
-      or earlier.reading == later.reading)
-}
-
 fn points_of(stretch: [Sample]) -> List<Point> {
   stretch.filter_map(sample => {
     :good(value) = sample.reading else return none
@@ -51,7 +45,7 @@ fn points_of(stretch: [Sample]) -> List<Point> {
 pub fn Model.stretches(self) -> List<List<Sample>> {
   var stretches = List<List<Sample>>()
   for i, sample in @added {
-    if i == 0 or not are_joined(@added[i - 1], sample) { stretches.push([]) }
+    if i == 0 or not are_neighbors(@added[i - 1], sample) { stretches.push([]) }
     stretches[stretches.size - 1].push(sample)
   }
 
@@ -129,7 +123,9 @@ fn Model.reach_back(edit self, line: [Point], tolerance: Int) {
   }
 
   to = @kept(line[2..])[0]
-  if not line.any(passed => passed.time < to.time and slow.strays(from, to, passed, tolerance)) {
+  if not line.any(
+    passed => passed.time < to.time and model_compressor.strays(from, to, passed, tolerance)
+  ) {
     @dropped.add(second.time)
   }
 }
@@ -143,7 +139,8 @@ fn Model.reconsider(edit self, time: Time) {
   to = line.get(at + 1) else return
   is_needed = match @kind {
     :analog(_) => line[..=at].any(passed => {
-      passed.time > from.time and slow.strays(from, to, passed, @change_at(time).tolerance)
+      passed.time > from.time
+        and model_compressor.strays(from, to, passed, @change_at(time).tolerance)
     })
     :switch => line[at].value != line[at - 1].value
   }

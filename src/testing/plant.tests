@@ -1,12 +1,15 @@
 // A made-up controller and an unreliable network, for comparing a History with the samples that it
 // was given.
 import random
-import ./history { History }
-import ./samples { Boot, Reading, Sample }
-import ./signals { Change, Definition, Kind, Signal }
-import ./units { Time }
+import ../history { History }
+import ../samples { Boot, Reading, Sample }
+import ../signals { Change, Definition, Kind, Signal }
+import ../units { Time }
 
 const max_silence = 6
+
+// A generated signal moves by up to 6 at each sample, so these range from exact to loose.
+pub type SmallTolerance = Int where 0 <= it <= 12
 
 pub fn signal_of(kind: Kind, id: Size = 1) -> Signal {
   Signal { id, definition: Definition { kind, max_silence } }
@@ -159,10 +162,17 @@ pub fn run(seed: u32, kind: Kind, scale: Int = 1) -> Plant {
 }
 
 // Whether nothing is known to have happened between two samples.
-pub fn are_neighbors(earlier: Sample, later: Sample) -> Bool {
+pub fn have_no_gap(earlier: Sample, later: Sample) -> Bool {
   earlier.boot == later.boot
     and earlier.number + 1 == later.number
     and later.time <= earlier.time + max_silence
+}
+
+// Whether two samples have no gap between them, and the same quality.
+pub fn are_neighbors(earlier: Sample, later: Sample) -> Bool {
+  have_no_gap(earlier, later)
+    and ((earlier.reading, later.reading) is (:good(_), :good(_))
+      or earlier.reading == later.reading)
 }
 
 // Whether a line should cover all the time from `from` to `to`, which has no sample inside it.
@@ -170,9 +180,7 @@ pub fn Plant.has_line(self, from: Int, to: Int) -> Bool {
   for i in 1..@received.size {
     (earlier, later) = (@received[i - 1], @received[i])
     if earlier.time <= from and to <= later.time {
-      return are_neighbors(earlier, later)
-        and earlier.reading is :good(_)
-        and later.reading is :good(_)
+      return are_neighbors(earlier, later) and earlier.reading is :good(_)
     }
   }
 

@@ -1,5 +1,5 @@
 // A slow, plain compressor, for tests to compare the real one with.
-import ./segment { Point }
+import ../segment { Point }
 
 // Whether the line through `from` and `to` is further than `tolerance` from `sample`.
 pub fn strays(from: Point, to: Point, sample: Point, tolerance: Int) -> Bool {
