@@ -1,24 +1,16 @@
 import random
-import ./queries
-import ./requests
 import ./samples { Reading, Sample }
 import ./segment { Point }
-import ./signals { Change, Definition }
+import ./signals { Change }
 import ./testing/model_compressor
 import ./testing/plant { SmallTolerance }
+import ./testing/states { ask, number_in, send, state_with }
 import ./units { format, one }
 
-fn state_with(definition: Str) -> State {
-  :define(name, defined) = requests.parse("DEFINE {definition}") else panic("it's a definition")
-  var state = State()
-  state.define(name, defined)
-  state
-}
-
-// Records one batch, all of whose samples have to be added.
-fn send(edit state: State, lines: [Text]) {
-  batch = batches.parse("BATCH 1 1\n{lines.join("\n")}") else panic("it has a header")
-  expect record(edit state, batch.reports) == List.filled(lines.size, Verdict.read(:added))
+// Records one batch as the server would, and returns a verdict for each line.
+pub fn record_lines(edit state: State, lines: [Str], boot: Int = 1) -> List<Verdict> {
+  batch = batches.parse("BATCH 1 {boot}\n{lines.join("\n")}") else panic("it has a header")
+  record(edit state, batch.reports)
 }
 
 // Each batch lists its own samples oldest first.
@@ -26,18 +18,12 @@ fn send_newest_first(edit state: State, lines: [Text], batch_size: Int) {
   for batch in lines.reversed().chunks(batch_size) { send(edit state, batch.reversed()) }
 }
 
-fn ask(state: State, request: Str) -> List<Text> {
-  :query(query) = requests.parse(request) else panic("it's a query")
-  queries.answer(state, query).lines().map(line => copy line)
-}
-
 fn drawn_at(state: State, name: Str, time: Int) -> Int {
-  row = ask(state, "CURVE {name} {time} {time} 1")[1]
-  units.parse(row.words().list()[1]) else panic("there's a line at that time")
+  number_in(ask(state, "CURVE {name} {time} {time} 1")[1], 1)
 }
 
 test "a flat backlog that comes newest first keeps at most four points" {
-  var state = state_with("flat analog 0.5 60")
+  var state = state_with(["flat analog 0.5 60"])
   lines = List.filled_by(1000, i => "flat {i + 1} {i + 1} 5 good")
   send_newest_first(edit state, lines, each(1, 10))
 
@@ -48,7 +34,7 @@ test "a flat backlog that comes newest first keeps at most four points" {
 }
 
 test "a backlog is compressed while live samples go on arriving" {
-  var state = state_with("ramp analog 0 60"), numbers = List.filled_by(100, i => i + 1)
+  var state = state_with(["ramp analog 0 60"]), numbers = List.filled_by(100, i => i + 1)
   for i in 0..100 { numbers.extend([201 + i, 200 - i]) }
   for n in numbers { send(edit state, ["ramp {n} {n} {2 * n} good"]) }
 
@@ -60,7 +46,7 @@ test "a backlog is compressed while live samples go on arriving" {
 test "a wave keeps about as few points newest first as in order" {
   values = List.filled_by(3600, i => (80.0 + 5.0 * (F64(i + 1) / 300.0).sin()).to_fixed(3))
   lines = List.filled_by(3600, i => "wave {i + 1} {i + 1} {values[i]} good")
-  var in_order = state_with("wave analog 0.05 60"), backward = state_with("wave analog 0.05 60")
+  var in_order = state_with(["wave analog 0.05 60"]), backward = state_with(["wave analog 0.05 60"])
   batch_size = each(1, 10, 60)
   for batch in lines.chunks(batch_size) { send(edit in_order, batch) }
   send_newest_first(edit backward, lines, batch_size)
@@ -74,7 +60,7 @@ test "a wave keeps about as few points newest first as in order" {
 }
 
 test "a line that's stretched at both ends stays near the samples in its middle" {
-  var state = state_with("both analog 1 60")
+  var state = state_with(["both analog 1 60"])
   send(edit state, ["both 3 30 0 good", "both 4 40 0.9 good", "both 5 50 0 good"])
   send(edit state, ["both 2 20 -0.2 good"])
   send(edit state, ["both 6 60 -0.2 good"])
@@ -83,7 +69,7 @@ test "a line that's stretched at both ends stays near the samples in its middle"
 
 test "a flat line keeps the samples beside a change, and at most two more newest first" {
   lines = List.filled_by(300, i => "level {i + 1} {10 * (i + 1)} 5 good")
-  var in_order = state_with("level analog 0.5 60")
+  var in_order = state_with(["level analog 0.5 60"])
   in_order.retune("level", Change { time: 2000 * one, tolerance: one })
   var backward = copy in_order
   send(edit in_order, lines)
@@ -113,8 +99,7 @@ fn catch_up(edit rng: random.Rng, edit state: State, backlog: [Text], live: [Tex
     if rng.choice(lines) is some(line) and rng.below(3) == 0 { lines.push(line) }
     rng.shuffle(edit lines)
 
-    batch = batches.parse("BATCH 1 1\n{lines.join("\n")}") else panic("it has a header")
-    verdicts = record(edit state, batch.reports)
+    verdicts = record_lines(edit state, lines)
     expect verdicts.count(verdict => verdict is :read(:added)) == unsent - start + end - sent_live
     expect verdicts.all(verdict => verdict is :read(:added | :repeated))
     (unsent, sent_live) = (start, end)
@@ -136,7 +121,7 @@ test "on a straight line, a backlog that comes newest first costs at most two mo
     lines.push("ramp {number} {time} {slope * time} {quality}")
   }
 
-  var in_order = state_with("ramp analog {tolerance} 60")
+  var in_order = state_with(["ramp analog {tolerance} 60"])
   for _ in 0..each(0, 12) {
     change = Change { time: rng.below(time + 1) * one, tolerance: rng.below(3) * one }
     in_order.retune("ramp", change)
@@ -179,7 +164,7 @@ test "whatever its batches, a backlog keeps only the bends that are met from its
   var rng = random.new(seed)
   samples = wander(edit rng)
   lines = lines_of(samples)
-  var state = state_with("flow analog {format(tolerance)} 60")
+  var state = state_with(["flow analog {format(tolerance)} 60"])
   send(edit state, lines.last_items(1))
   catch_up(edit rng, edit state, lines[..lines.size - 1], [])
 
@@ -196,7 +181,7 @@ test "a backlog that comes oldest first behind a live sample keeps the bends met
   var rng = random.new(seed)
   samples = wander(edit rng)
   lines = lines_of(samples)
-  var state = state_with("flow analog {format(tolerance)} 60")
+  var state = state_with(["flow analog {format(tolerance)} 60"])
   send(edit state, lines.last_items(1))
 
   // One batch that holds the whole backlog is as much newest first as oldest first.
@@ -224,8 +209,7 @@ fn jumbled_report(edit rng: random.Rng, number: Int) -> Report {
 
 // With no tolerance, the curve doesn't depend on which points are kept.
 fn expect_as_oldest_first(sent: [List<Report>]) {
-  var state = state_with("flow analog 0 60")
-  state.define("other", Definition { kind: :analog(0), max_silence: 3 })
+  var state = state_with(["flow analog 0 60", "other analog 0 0.000003"])
   var plain = copy state
   for reports in sent {
     var expected = List.filled(reports.size, Verdict.malformed)

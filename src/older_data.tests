@@ -4,11 +4,10 @@ import server/saved_state_disk
 import server/scenarios
 import server/store
 import ./history { History, kept_points, read_afresh, store_first_points }
-import ./queries
-import ./requests
 import ./signals { Definition, Kind }
 import ./testing/model { Model }
 import ./testing/plant { signal_of }
+import ./testing/states { ask }
 
 test "the first start on an older build's data marks it as upgraded, and loses nothing"
     with scenarios {
@@ -22,9 +21,8 @@ test "the first start on an older build's data marks it as upgraded, and loses n
 
     upgrade()
     expect database.state().is_upgraded
-    :query(query) = requests.parse("POINTS pump 0 1") else panic("it's a query")
-    expect store.read_state(database.state(), upgraded => queries.answer(upgraded, query))
-      == "OK 2\n0.000001 0.000001 start\n0.000003 0.000001 joined"
+    expect store.read_state(database.state(), upgraded => ask(upgraded, "POINTS pump 0 1"))
+      == ["OK 2", "0.000001 0.000001 start", "0.000003 0.000001 joined"]
   }
 }
 

@@ -1,30 +1,16 @@
 import random
-import ./batches
-import ./signals { Change, Definition, Kind }
+import ./signals { Change, Kind }
 import ./testing/model { Model }
 import ./testing/model_compressor
-import ./testing/plant { Plant, SmallTolerance }
+import ./testing/plant { Event, Plant, SmallTolerance }
+import ./testing/states { ask, number_in, send, state_with }
 import ./units { one }
 
-fn add_lines(edit state: State, lines: [Str], boot: Int = 1) {
-  batch = batches.parse("BATCH 1 {boot}\n{lines.join("\n")}") else panic("it has a header")
-  for line in batch.reports {
-    report = line else panic("the line is well formed")
-    expect state.add(report.signal, report.sample) == :added
-  }
-}
-
-fn state_with(lines: [Str]) -> State {
-  var state = State()
-  state.define("steam", Definition { kind: :analog(one / 2), max_silence: 60 * one })
-  state.define("pump", Definition { kind: :switch, max_silence: 60 * one })
-  add_lines(edit state, lines)
-  state
-}
+const steam_and_pump: List<Text> = ["steam analog 0.5 60", "pump switch 60"]
 
 // Steam rises and falls, loses samples 6 and 7, and then has a spell of bad quality.
 fn example() -> State {
-  state_with([
+  state_with(steam_and_pump, [
     "steam 1 10 0 good",
     "steam 2 20 5.2 good",
     "steam 3 30 10 good",
@@ -40,11 +26,6 @@ fn example() -> State {
     "pump 3 25.000001 1 good",
     "pump 4 30 1 good",
   ])
-}
-
-fn ask(state: State, request: Str, page_size: Int = default_page_size) -> List<Text> {
-  :query(query) = requests.parse(request) else panic("it's a query")
-  answer(state, query, page_size).lines().map(line => copy line)
 }
 
 test "SIGNALS lists the definitions in pages" {
@@ -89,8 +70,8 @@ test "a query is rejected for a signal that isn't defined, or a period that runs
 
 test "GAPS says why each line breaks, and its pages have each row once" {
   var state = example()
-  add_lines(edit state, ["steam 13 181 2 good"])
-  add_lines(edit state, ["steam 14 190 2 uncertain"], boot: 2)
+  send(edit state, ["steam 13 181 2 good"])
+  send(edit state, ["steam 14 190 2 uncertain"], boot: 2)
 
   page_size = each(1..=5)
   var rows = List<Text>(), from = "0"
@@ -117,7 +98,7 @@ test "GAPS lists only what reaches into the period" {
 }
 
 test "GAPS lists the time before the first sample, after the last, and between two qualities" {
-  state = state_with([
+  state = state_with(steam_and_pump, [
     "steam 1 10 1 good", "steam 2 20 1 good", "steam 3 30 1 bad", "steam 4 40 1 good",
     "steam 5 50 1 good",
   ])
@@ -131,24 +112,25 @@ test "GAPS lists the time before the first sample, after the last, and between t
 }
 
 test "GAPS lists all of a period for a signal with no samples" {
-  expect ask(state_with([]), "GAPS pump 5 9") == ["OK 1", "5 9 unrecorded"]
-  expect ask(state_with([]), "GAPS pump 5 5") == ["OK 1", "5 5 unrecorded"]
+  expect ask(state_with(steam_and_pump), "GAPS pump 5 9") == ["OK 1", "5 9 unrecorded"]
+  expect ask(state_with(steam_and_pump), "GAPS pump 5 5") == ["OK 1", "5 5 unrecorded"]
 }
 
 test "GAPS gives quality as the reason only where there's no other" {
-  var state = state_with(["pump 1 10 1 good", "pump 3 30 1 uncertain", "pump 4 40 1 bad"])
+  var state =
+    state_with(steam_and_pump, ["pump 1 10 1 good", "pump 3 30 1 uncertain", "pump 4 40 1 bad"])
   expect ask(state, "GAPS pump 10 40")
     == ["OK 4", "10 30 missing 2 2", "30 30 uncertain", "30 40 quality", "40 40 bad"]
-  add_lines(edit state, ["pump 2 20 1 good"])
+  send(edit state, ["pump 2 20 1 good"])
   expect ask(state, "GAPS pump 10 40")
     == ["OK 4", "20 30 quality", "30 30 uncertain", "30 40 quality", "40 40 bad"]
 }
 
 test "a gap shrinks as late samples arrive, and goes once they all have" {
   var state = example()
-  add_lines(edit state, ["steam 7 70 2 good"])
+  send(edit state, ["steam 7 70 2 good"])
   expect ask(state, "GAPS steam 0 80") == ["OK 2", "0 10 unrecorded", "50 70 missing 6 6"]
-  add_lines(edit state, ["steam 6 60 4 good"])
+  send(edit state, ["steam 6 60 4 good"])
   expect ask(state, "GAPS steam 0 80") == ["OK 1", "0 10 unrecorded"]
 }
 
@@ -160,36 +142,34 @@ test "AVERAGE weighs by time, and counts only the time that a line covers" {
 }
 
 test "AVERAGE is rounded to the nearest millionth" {
-  state = state_with(["pump 1 0 1 good", "pump 2 2 0 good", "pump 3 6 0 good"])
+  state = state_with(steam_and_pump, ["pump 1 0 1 good", "pump 2 2 0 good", "pump 3 6 0 good"])
   expect ask(state, "AVERAGE pump 0 3") == ["OK 0.666667 3"]
   expect ask(state, "AVERAGE pump 0 6") == ["OK 0.333333 6"]
 }
 
 test "AVERAGE is rounded to the nearest millionth when the period cuts a line" {
-  state = state_with(["steam 1 0 0 good", "steam 2 7 1 good"])
+  state = state_with(steam_and_pump, ["steam 1 0 0 good", "steam 2 7 1 good"])
   expect ask(state, "AVERAGE steam 4 6") == ["OK 0.714286 2"]  // It's 5/7, or 0.7142857.
 }
 
 test "AVERAGE is exact for the largest value over the longest time" {
   value = each("1000000000000", "-1000000000000")
-  var state = State()
-  state.define("flow", Definition { kind: :analog(units.max_value), max_silence: units.max_time })
-  add_lines(edit state, [
-    "flow 1 0 {value} good",
-    "flow 2 1 0 good",
-    "flow 3 253402300800 {value} good",
-  ])
+  state = state_with(
+    ["flow analog 1000000000000 253402300800"],
+    ["flow 1 0 {value} good", "flow 2 1 0 good", "flow 3 253402300800 {value} good"],
+  )
   expect ask(state, "AVERAGE flow 0 253402300800") == ["OK {value} 253402300800"]
 }
 
 test "AVERAGE is exact when the period cuts the two longest and steepest lines" {
-  var state = State()
-  state.define("flow", Definition { kind: :analog(0), max_silence: units.max_time })
-  add_lines(edit state, [
-    "flow 1 0 1000000000000 good",
-    "flow 2 126701150400.000001 -1000000000000 good",
-    "flow 3 253402300800 999999999999.999999 good",
-  ])
+  state = state_with(
+    ["flow analog 0 253402300800"],
+    [
+      "flow 1 0 1000000000000 good",
+      "flow 2 126701150400.000001 -1000000000000 good",
+      "flow 3 253402300800 999999999999.999999 good",
+    ],
+  )
   expect ask(state, "AVERAGE flow 0.000001 253402300799.999999")
     == ["OK -0.000008 253402300799.999998"]
   expect ask(state, "AVERAGE flow 0.000001 84467433600.000001")
@@ -247,17 +227,12 @@ test "SAVINGS counts the points that a looser tolerance would leave, and never b
 // A signal named "flow", whose samples are numbered from 1 and ten seconds apart. A value of "_" is
 // a sample that was lost.
 fn flow_with(tolerance: Str, values: Str) -> State {
-  :define(name, definition) =
-    requests.parse("DEFINE flow analog {tolerance} 60") else panic("it's a definition")
-  var state = State()
-  state.define(name, definition)
+  var lines = List<Text>()
   for i, value in values.words().list() {
-    if value != "_" {
-      add_lines(edit state, ["flow {i + 1} {(i + 1) * 10} {value} good"])
-    }
+    if value != "_" { lines.push("flow {i + 1} {(i + 1) * 10} {value} good") }
   }
 
-  state
+  state_with(["flow analog {tolerance} 60"], lines)
 }
 
 fn savings(state: State, asked: Str) -> Text { ask(state, "SAVINGS flow 0 99 {asked}").join("\n") }
@@ -367,17 +342,35 @@ type Step = Int where 1 <= it <= 9
 
 data Twins { history: History, signal: Signal, model: Model, periods: List<Period> }
 
-// A history and a model that were given the same samples, and some periods to ask them about. Each
-// period's edges are on a sample or just beside one.
-fn twins(seed: u32, kind: Kind) -> Twins {
+// What befalls the samples, besides being lost, repeated and delayed.
+type Trouble = contradicted | retuned
+
+// A history and a model that were given the same samples and changes, and some periods to ask them
+// about. Each period's edges are on a sample or a change, or just beside one.
+fn twins(seed: u32, kind: Kind, trouble: Trouble = :contradicted) -> Twins {
   var rng = random.new(seed), expected = Model(kind), edges: List<Int> = [0]
   var history = plant.surroundings(edit rng, kind)
   signal = plant.signal_of(kind)
   sent = plant.generate(edit rng, kind)
   transmitted = plant.transmit(edit rng, sent)
-  for sample in plant.contradict(edit rng, transmitted) {
-    expect history.add(signal, sample) == expected.add(sample)
-    edges.extend([max(sample.time - 1, 0), sample.time, sample.time + 1])
+  events = match trouble {
+    :contradicted => plant.contradict(edit rng, transmitted).map(sample => Event.sample(sample))
+    :retuned => plant.retune(edit rng, transmitted)
+  }
+
+  for event in events {
+    time = match event {
+      :sample(sample) => {
+        expect history.add(signal, sample) == expected.add(sample)
+        sample.time
+      }
+      :change(change) => {
+        expect history.retune(signal, change) == expected.retune(change)
+        change.time
+      }
+    }
+
+    edges.extend([max(time - 1, 0), time, time + 1])
   }
 
   Twins { history, signal, model: expected, periods: periods_between(edit rng, edges) }
@@ -495,10 +488,6 @@ test "GAPS lists each break once, over any period and in pages of any size" (
   }
 }
 
-fn time_in(row: Str, column: Int) -> Int {
-  units.parse(row.words().list()[column]) else panic("it's a time")
-}
-
 // This compares one reply with another, so it shares no mistake with the model.
 test "GAPS has a row for each time at which CURVE shows no value, and no value inside a row" (
   seed: u32,
@@ -510,7 +499,7 @@ test "GAPS has a row for each time at which CURVE shows no value, and no value i
   has_value = curve.lines()[1..].map(row => units.parse(row.words().list()[1]) is not none)
   for period in both.periods {
     rows = all_pages(period, size, (rest, page) => list_gaps(both.history, both.signal, rest, page))
-    spans = rows.map(row => (time_in(row, 0), time_in(row, 1)))
+    spans = rows.map(row => (number_in(row, 0), number_in(row, 1)))
     for time in period.from..=period.to {
       expect has_value[time] or spans.any(((from, to)) => from <= time <= to)
     }
@@ -578,33 +567,6 @@ test "AVERAGE is the exact average of the model's lines, to the nearest milliont
 
 // ## Changes of tolerance
 
-// Like `twins`, for a signal that's retuned as its samples arrive. A period's edges may also be on
-// a change or just beside one.
-fn retuned_twins(seed: u32) -> Twins {
-  kind = Kind.analog(4)
-  var rng = random.new(seed), expected = Model(kind), edges: List<Int> = [0]
-  var history = plant.surroundings(edit rng, kind)
-  signal = plant.signal_of(kind)
-  sent = plant.generate(edit rng, kind)
-  transmitted = plant.transmit(edit rng, sent)
-  for event in plant.retune(edit rng, transmitted) {
-    time = match event {
-      :sample(sample) => {
-        expect history.add(signal, sample) == expected.add(sample)
-        sample.time
-      }
-      :change(change) => {
-        expect history.retune(signal, change) == expected.retune(change)
-        change.time
-      }
-    }
-
-    edges.extend([max(time - 1, 0), time, time + 1])
-  }
-
-  Twins { history, signal, model: expected, periods: periods_between(edit rng, edges) }
-}
-
 fn expected_changes(expected: Model, period: Period) -> List<Change> {
   [expected.change_at(period.from)]
     + expected.changes.filter(change => period.from < change.time <= period.to)
@@ -614,7 +576,7 @@ test "TOLERANCES lists each change once, over any period and in pages of any siz
   seed: u32,
   size: PageSize,
 ) {
-  both = retuned_twins(seed)
+  both = twins(seed, :analog(4), :retuned)
   for period in both.periods {
     rows = all_pages(period, size, (rest, page) => {
       list_tolerances(both.history, both.signal, rest, page)
@@ -626,7 +588,7 @@ test "TOLERANCES lists each change once, over any period and in pages of any siz
 }
 
 test "SIGNALS says `retuned` unless a signal's only change is its defined tolerance at time 0" {
-  var state = state_with([])
+  var state = state_with(steam_and_pump)
   (plain, retuned) = ("steam analog 0.5 60", "steam analog 0.5 60 retuned")
   for (time, tolerance, row) in [
     (0, one / 2, plain),
@@ -645,7 +607,7 @@ test "SIGNALS says `retuned` unless a signal's only change is its defined tolera
 fn expected_parts(expected: Model, period: Period) -> List<(Tolerance, List<Point>)> {
   var parts = List<(Tolerance, List<Point>)>(), previous: Change? = none
   for row in expected_points(expected, period) {
-    point = Point { time: time_in(row, 0), value: time_in(row, 1) }
+    point = Point { time: number_in(row, 0), value: number_in(row, 1) }
     change = expected.change_at(point.time)
     if row.ends_with("start") or previous != change { parts.push((change.tolerance, [])) }
     parts[parts.size - 1].1.push(point)
@@ -658,7 +620,7 @@ fn expected_parts(expected: Model, period: Period) -> List<(Tolerance, List<Poin
 test "SAVINGS thins each part by its own tolerance, and `safe` leaves every sample near enough" (
   seed: u32,
 ) {
-  both = retuned_twins(seed)
+  both = twins(seed, :analog(4), :retuned)
   samples = both.model.stretches().flat_map(stretch => stretch).filter_map(added => added.point())
   for period in both.periods {
     loosest = expected_changes(both.model, period).map(change => change.tolerance).max() else 0
