@@ -4,6 +4,13 @@ import ./requests { Question }
 import ./signals { Kind }
 import ./units { Period }
 
+// A State that has one signal, named "flow", for tests that build its history themselves.
+pub fn state_of(signal: Signal, history: History) -> State {
+  var state = State { history: copy history }
+  state.signals.insert("flow", signal)
+  state
+}
+
 test "each signal gets its own id, until there's no room for more" {
   pump = Definition { kind: :switch, max_silence: 1 }
   var state = State { signals: store.Table(max_rows: 2) }
