@@ -4,8 +4,8 @@ they came in, each kind of work on them has to take about as long, and get the s
 import random
 import statistics
 
-import speed
-from speed import START, Server, batches, flat
+from client import Server, batches
+from timing import LARGE, START, flat, two_servers
 
 FIRST, LAST = 100_001, 140_000
 BACKLOG = 4000
@@ -16,7 +16,7 @@ def some_late(rng, numbers):
     late = [n for n in numbers if n % period == 0]
     if rng.random() < 0.5:
         late.reverse()
-    return batches([n for n in numbers if n % period != 0]) + batches(late)
+    return batches([n for n in numbers if n % period != 0], LARGE) + batches(late, LARGE)
 
 
 def newest_first(rng, numbers):
@@ -24,7 +24,7 @@ def newest_first(rng, numbers):
 
 
 def shuffled(rng, numbers):
-    return batches(rng.sample(numbers, len(numbers)), rng.choice([100, 1500]))
+    return batches(rng.sample(numbers, len(numbers)), rng.choice([100, LARGE]))
 
 
 def repaired_in_parts(rng, numbers):
@@ -33,7 +33,7 @@ def repaired_in_parts(rng, numbers):
     rest = sorted(set(numbers) - set(seams))
     if rng.random() < 0.5:
         seams.reverse()
-    return batches(rest[::2]) + batches(rest[1::2]) + batches(seams, 10)
+    return batches(rest[::2], LARGE) + batches(rest[1::2], LARGE) + batches(seams, 10)
 
 
 def check(seed, disorder, kind, reading):
@@ -48,7 +48,7 @@ def check(seed, disorder, kind, reading):
     # Each step is short, so this goes by the median, which a hiccup doesn't move.
     def compare(work, steps, run):
         what = f"{seed}, {disorder.__name__}, {kind}, {reading}: {work}"
-        speed.compare(what, servers, steps, run, statistics.median)
+        servers.compare(what, steps, run, statistics.median)
 
     def compare_requests(command, lengths, step=""):
         starts = [START + rng.randrange(FIRST, LAST + BACKLOG) for _ in lengths]
@@ -62,8 +62,8 @@ def check(seed, disorder, kind, reading):
 
         compare(work, list(zip(backlog, live)), send)
 
-    with speed.two_servers() as servers:
-        for server, arrivals in zip(servers, [batches(numbers), disorder(rng, numbers)]):
+    with two_servers() as servers:
+        for server, arrivals in zip(servers, [batches(numbers, LARGE), disorder(rng, numbers)]):
             assert server.ask(f"DEFINE q {kind} 60") == ["OK"]
             for batch in arrivals + [[3 * LAST]]:
                 server.send(lines(batch))
@@ -87,4 +87,3 @@ seeds = iter(range(100))
 for disorder in [some_late, newest_first, shuffled, repaired_in_parts]:
     for kind, reading in [("analog 0.5", "1 good"), ("switch", "1 good"), ("analog 0.5", "x bad")]:
         check(next(seeds), disorder, kind, reading)
-speed.finish()

@@ -1,62 +1,48 @@
 #!/usr/bin/env python3
-"""Runs the built server on real sockets. Several controllers send the largest datagrams at once,
-some of them late, and the server is killed partway. Then every sample is checked against the
-points that were kept. The test runner sets PROGRAM and PORT."""
+"""Checks the built server on real sockets, with the largest datagrams:
+
+- Several controllers send at once, some batches come late, and the server is killed partway. Then
+  every sample is checked against the points that were kept.
+- A backlog that comes newest first is compressed.
+- RETUNE takes more changes than fit on a page, and each sample is within its own tolerance.
+- UNDEFINE cancels many planned changes, and makes room in a plant that has all 100,000 signals."""
 import bisect
 import math
-import os
 import random
-import socket
-import subprocess
 from collections import namedtuple
 from concurrent.futures import ThreadPoolExecutor
 
-ADDRESS = ("127.0.0.1", int(os.environ["PORT"]))
-MAX_DATAGRAM = 65_507
+from client import MAX_DATAGRAM, Controller, Engineer, Server, batches
+
 MAX_SIGNALS = 100_000
 SAMPLES = 30_000
 START = 1_800_000_000
 END = START + SAMPLES - 1
 TOLERANCES = {"steam": 20, "flue": 5, "exact": 0, "pump": None}  # A switch has none.
 
+# No line here has over 34 bytes, so this many nearly fill the largest datagram.
+BATCH_SIZE = 1900
+
 Sample = namedtuple("Sample", "number time value quality")
 
 
-def start_server():
-    address = "%s:%d" % ADDRESS
-    command = [os.environ["PROGRAM"], "--controllers", address, "--engineers", address]
-    server = subprocess.Popen(command, stdout=subprocess.PIPE)
-    assert server.stdout.readline().startswith(b"listening")
-    return server
+def ask_together(server, requests):
+    """Returns the set of replies. Many connections let the changes share syncs."""
+
+    def ask_share(share):
+        with Engineer(server) as engineer:
+            return engineer.ask_all(share)
+
+    with ThreadPoolExecutor(100) as pool:
+        shares = pool.map(ask_share, [requests[i::100] for i in range(100)])
+        return {header for replies in shares for [header] in replies}
 
 
-def ask(request, has_rows=False):
-    with socket.create_connection(ADDRESS, timeout=60) as connection:
-        connection.sendall(request.encode() + b"\n")
-        reader = connection.makefile()
-        header = reader.readline().split()
-        assert header[0] == "OK", (request, header)
-        return header, [reader.readline().split() for _ in range(int(header[1]) if has_rows else 0)]
-
-
-def ask_all(requests):
-    """Returns the replies in no particular order. Many connections let the changes share syncs."""
-
-    def ask_in_turn(share):
-        with socket.create_connection(ADDRESS, timeout=60) as connection:
-            connection.sendall("".join(request + "\n" for request in share).encode())
-            reader = connection.makefile()
-            return [reader.readline().strip() for _ in share]
-
-    count = min(len(requests), 100)
-    with ThreadPoolExecutor(count) as pool:
-        return sum(pool.map(ask_in_turn, [requests[i::count] for i in range(count)]), [])
-
-
-def all_pages(command, name, step=""):
+def all_pages(server, command, name, step=""):
     rows, start = [], START
     while True:
-        header, page = ask(f"{command} {name} {start} {END} {step}", has_rows=True)
+        header, *page = map(str.split, server.ask(f"{command} {name} {start} {END} {step}"))
+        assert header[0] == "OK", (command, name, header)
         rows += page
         if "more" not in header:
             return rows
@@ -76,31 +62,19 @@ def generate(name):
     return samples
 
 
-def send(name, batches):
-    with socket.socket(type=socket.SOCK_DGRAM) as controller:
-        controller.connect(ADDRESS)
-        controller.settimeout(2)
-        for batch_id, batch in enumerate(batches):
-            lines = "".join(f"{name} {s.number} {s.time} {s.value} {s.quality}\n" for s in batch)
-            datagram = f"BATCH {batch_id} 1\n{lines}".encode().ljust(MAX_DATAGRAM)
-            verdicts = deliver(controller, batch_id, datagram)
-            assert verdicts in ("a" * len(batch), "r" * len(batch)), verdicts
+def send_samples(server, name, sample_batches):
+    """Large datagrams may be dropped while others wait, so each is sent until it's answered."""
+    controller = Controller(server, tries=30, padded_size=MAX_DATAGRAM)
+    for batch in sample_batches:
+        lines = [f"{name} {s.number} {s.time} {s.value} {s.quality}" for s in batch]
+        verdicts = controller.deliver(lines)
+        assert verdicts in ("a" * len(batch), "r" * len(batch)), verdicts
 
 
-def deliver(controller, batch_id, datagram):
-    for _ in range(30):
-        controller.send(datagram)
-        try:
-            reply = controller.recv(MAX_DATAGRAM).decode().split()
-        except socket.timeout:
-            continue
-        if reply[:2] == ["ACK", str(batch_id)]:
-            return reply[2]
-    raise AssertionError("the batch was never acknowledged")
-
-
-def check(name, samples, tolerance_at):
-    points = [(int(time), int(value), mark) for time, value, mark in all_pages("POINTS", name)]
+def check_curve(server, name, samples, tolerance_at):
+    """Returns how many points were kept."""
+    rows = all_pages(server, "POINTS", name)
+    points = [(int(time), int(value), mark) for time, value, mark in rows]
     times = [time for time, _, _ in points]
     good = {sample.time: sample.value for sample in samples if sample.quality == "good"}
     for time, value in good.items():
@@ -118,43 +92,70 @@ def check(name, samples, tolerance_at):
     for (t0, _, _), (t1, _, mark) in zip(points, points[1:]):
         assert mark == "start" or all(time in good for time in range(t0, t1)), (name, t0)
 
-    curve = all_pages("CURVE", name, step=1)
+    curve = all_pages(server, "CURVE", name, step=1)
     assert [int(time) for time, shown in curve if shown not in ("gap", "bad")] == list(good)
     return len(points)
 
 
-def check_backlog():
-    """A straight line comes newest first in the largest datagrams, and keeps three points."""
+def check_kill(server):
+    """Half of the batches come before a kill, and then all of them come newest first."""
+    samples = {name: generate(name) for name in TOLERANCES}
+    sent = {name: batches(series, BATCH_SIZE) for name, series in samples.items()}
+    for name, tolerance in TOLERANCES.items():
+        kind = "switch" if tolerance is None else f"analog {tolerance}"
+        assert server.ask(f"DEFINE {name} {kind} 60") == ["OK"]
+
+    with ThreadPoolExecutor() as pool:
+        list(pool.map(lambda name: send_samples(server, name, sent[name][::2]), sent))
+        server.kill()
+        server.start()
+        list(pool.map(lambda name: send_samples(server, name, sent[name][::-1]), sent))
+
+    for name, tolerance in TOLERANCES.items():
+        kept = check_curve(server, name, samples[name], lambda _: tolerance)
+        assert name != "steam" or kept < SAMPLES / 50, kept
+
+
+def check_backlog(server):
+    """A straight line comes newest first, and keeps its ends and the start of its first batch."""
     samples = [Sample(number, START + number, number, "good") for number in range(SAMPLES)]
-    ask("DEFINE ramp analog 0 60")
-    send("ramp", [samples[max(end - 1900, 0) : end] for end in range(SAMPLES, 0, -1900)])
-    times = [int(time) for time, _, _ in all_pages("POINTS", "ramp")]
-    assert times == [START, END - 1899, END], times
+    assert server.ask("DEFINE ramp analog 0 60") == ["OK"]
+    send_samples(server, "ramp", [batch[::-1] for batch in batches(samples[::-1], BATCH_SIZE)])
+    times = [int(time) for time, _, _ in all_pages(server, "POINTS", "ramp")]
+    assert times == [START, samples[-BATCH_SIZE].time, END], times
 
 
-def check_retuned():
+def check_retuned(server):
     """A signal has more changes than fit on a page, and half of its samples come newest first."""
+
+    def retune(change):
+        with Engineer(server) as engineer:
+            assert engineer.ask("RETUNE tuned %d %d" % change) == ["OK"], change
+
+    def tolerance_at(time):
+        return changes[bisect.bisect(starts, time) - 1][1]
+
     samples = generate("steam")
     starts = [0, *range(START + 1, START + 10_500), *range(START + 10_500, END, 500)]
     changes = [(time, (20, 0, 5, 60)[i % 4]) for i, time in enumerate(starts)]
-    ask("DEFINE tuned analog 1 60")
+    assert server.ask("DEFINE tuned analog 1 60") == ["OK"]
     with ThreadPoolExecutor(16) as pool:
-        list(pool.map(lambda change: ask("RETUNE tuned %d %d" % change), changes))
-    assert [tuple(map(int, row)) for row in all_pages("TOLERANCES", "tuned")] == changes
+        list(pool.map(retune, changes))
+    assert [tuple(map(int, row)) for row in all_pages(server, "TOLERANCES", "tuned")] == changes
 
-    batches = [samples[i : i + 1900] for i in range(0, len(samples), 1900)]
-    send("tuned", batches[:8] + batches[8:][::-1])
-    kept = check("tuned", samples, lambda time: changes[bisect.bisect(starts, time) - 1][1])
-    header, _ = ask(f"SAVINGS tuned {START} {END} 60")
-    assert 10_000 < int(header[4]) < int(header[2]) == kept < SAMPLES * 2 / 3, header
+    sent = batches(samples, BATCH_SIZE)
+    send_samples(server, "tuned", sent[:8] + sent[8:][::-1])
+    kept = check_curve(server, "tuned", samples, tolerance_at)
+    words = server.ask(f"SAVINGS tuned {START} {END} 60")[0].split()
+    assert 10_000 < int(words[4]) < int(words[2]) == kept < SAMPLES * 2 / 3, words
 
 
-def check_undefined():
+def check_undefined(server):
     """A signal with many planned changes is taken back, and so is one in a plant that's full."""
-    ask("DEFINE slip analog 1 6")
-    assert set(ask_all([f"RETUNE slip {START + i} 2" for i in range(10_500)])) == {"OK"}
-    room = MAX_SIGNALS - int(ask("SIGNALS")[0][1])
-    assert set(ask_all([f"DEFINE spare{i} switch 60" for i in range(room)])) == {"OK"}
+    assert server.ask("DEFINE slip analog 1 6") == ["OK"]
+    assert ask_together(server, [f"RETUNE slip {START + i} 2" for i in range(10_500)]) == {"OK"}
+    room = MAX_SIGNALS - len(server.ask("SIGNALS")[1:])
+    assert ask_together(server, [f"DEFINE spare{i} switch 60" for i in range(room)]) == {"OK"}
 
     for request, reply in [
         ("DEFINE extra switch 60", "ERR full"),
@@ -165,37 +166,18 @@ def check_undefined():
         ("DEFINE extra switch 60", "OK"),
         ("DEFINE spare0 switch 60", "ERR full"),
     ]:
-        assert ask_all([request]) == [reply], request
-    assert all_pages("TOLERANCES", "slip") == [["0", "1"]]
+        assert server.ask(request) == [reply], request
+    assert all_pages(server, "TOLERANCES", "slip") == [["0", "1"]]
 
 
 def main():
-    samples = {name: generate(name) for name in TOLERANCES}
-    batches = {
-        name: [series[i : i + 1900] for i in range(0, len(series), 1900)]
-        for name, series in samples.items()
-    }
-    server = start_server()
-    try:
-        for name, tolerance in TOLERANCES.items():
-            ask(f"DEFINE {name} {'switch' if tolerance is None else f'analog {tolerance}'} 60")
-
-        with ThreadPoolExecutor() as pool:
-            list(pool.map(lambda name: send(name, batches[name][::2]), batches))
-            server.kill()
-            server.wait()
-            server = start_server()
-            list(pool.map(lambda name: send(name, batches[name][::-1]), batches))
-
-        kept = {name: check(name, samples[name], lambda _: TOLERANCES[name]) for name in samples}
-        assert kept["steam"] < SAMPLES / 50, kept
-        check_backlog()
-        check_retuned()
-        check_undefined()
-        server.terminate()
-        assert server.wait(timeout=20) == 0
-    finally:
-        server.kill()
+    with Server() as server:
+        check_kill(server)
+        check_backlog(server)
+        check_retuned(server)
+        check_undefined(server)
+        server.process.terminate()
+        assert server.process.wait(timeout=20) == 0
 
 
 if __name__ == "__main__":
